@@ -1,0 +1,28 @@
+# Notes
+
+## Open questions about the spec
+
+- **How does water become energy?** The spec gives no head or efficiency. Each reservoir has one
+  fixed rate, in kWh for each acre-foot through the turbines. So a fuller pool earns no more for the
+  same water, and the ranking doesn't reward a curve for keeping the head high.
+- **What is a "level"?** It's taken to be storage in whole acre-feet at the end of the day, and not
+  an elevation.
+- **What is a "year"?** Years are counted from the record's first day, so a record that starts on
+  1 January has calendar years, and one that starts on 1 October has water years. A record that
+  ends partway through a year is refused, since that part would pass for the worst year.
+- **What does the reservoir hold on the first day?** The planner says, with the reservoir. It
+  affects the first year's energy, and that year counts toward firm energy like any other.
+- **May an inflow be negative,** as net of evaporation? It's refused, since a day could then not
+  both balance and stay above the dead pool.
+
+## Rules that must always hold
+
+1. No water appears or vanishes. Each day ends with what it started with, plus inflow, minus turbine
+   release, minus spill, in whole acre-feet, and the next day starts there.
+2. Water is spilled only when the turbines are at full capacity and the pool would still rise above
+   the flood-pool top, and then only the excess.
+3. Storage never falls below the dead pool.
+4. Firm energy is the energy of the worst year, so it's never more than any year's.
+5. Somebody else's sweep of hundreds of curves doesn't hold up my one run.
+6. A curve that was accepted gets its result, even after a crash, and that result never changes.
+7. Nobody outside my utility sees or changes its reservoirs, curves or results.
