@@ -1,0 +1,66 @@
+// One day at a reservoir: how much water goes through the turbines, and how much is spilled.
+
+// The limit is several times the volume of the largest reservoir on earth.
+pub type AcreFeet = Int where 0 <= it <= 1_000_000_000
+
+// `dead_pool` and `flood_pool_top` are storages, and `turbine_capacity` is one day's most.
+pub data Dam { dead_pool: AcreFeet, flood_pool_top: AcreFeet, turbine_capacity: AcreFeet }
+
+// Whether the storage is from the dead pool to the flood-pool top.
+pub fn Dam.holds(self, storage: Int) -> Bool { @dead_pool <= storage <= @flood_pool_top }
+
+pub data Day {
+  starting_storage: AcreFeet,
+  inflow: AcreFeet,
+  target: AcreFeet,
+  release: AcreFeet,
+  spill: AcreFeet,
+  ending_storage: AcreFeet,
+}
+
+pub spec fn Day.balances(self) -> Bool {
+  @ending_storage == @starting_storage + @inflow - @release - @spill
+}
+
+// Spill is what full turbines would still leave above the flood-pool top, and nothing else.
+pub spec fn Day.spills_only_excess(self, dam: Dam) -> Bool {
+  excess = @starting_storage + @inflow - dam.turbine_capacity - dam.flood_pool_top
+  if excess > 0 { @release == dam.turbine_capacity and @spill == excess } else { @spill == 0 }
+}
+
+pub spec fn Day.stays_in_pool(self, dam: Dam) -> Bool {
+  dam.dead_pool <= @ending_storage <= dam.flood_pool_top
+}
+
+// A day misses its target only if the turbines can do no more about it.
+pub spec fn Day.follows_curve(self, dam: Dam) -> Bool {
+  @release <= dam.turbine_capacity
+    and (@ending_storage <= @target or @release == dam.turbine_capacity)
+    and (@ending_storage >= @target or @release == 0)
+}
+
+// The day's inflow can be released on the day that it arrives.
+pub fn Dam.run_day(self, starting_storage: AcreFeet, inflow: AcreFeet, target: AcreFeet) -> Day {
+  require @holds(starting_storage), @holds(target)
+  claim result.starting_storage == starting_storage
+  claim result.inflow == inflow and result.target == target
+  claim result.balances()
+  claim result.spills_only_excess(self)
+  claim result.stays_in_pool(self)
+  claim result.follows_curve(self)
+
+  // Water that's spilled is never water that the curve wanted to keep.
+  claim if result.spill > 0 { result.ending_storage == @flood_pool_top }
+
+  available = starting_storage + inflow
+  release = min(max(available - target, 0), @turbine_capacity)
+  spill = max(available - release - @flood_pool_top, 0)
+  Day {
+    starting_storage,
+    inflow,
+    target,
+    release,
+    spill,
+    ending_storage: available - release - spill,
+  }
+}
