@@ -1,0 +1,31 @@
+// A rule curve: the storage that a planner wants at the end of each day of the year.
+import time { Date }
+import ./water { AcreFeet, Dam }
+
+// The targets run from 1 January. With 366, the 60th is for 29 February.
+pub type Targets = List<AcreFeet> where 365 <= it.size <= 366, "must have 365 or 366 numbers"
+
+pub data Curve { targets: Targets }
+
+// Whether every target is from the dead pool to the flood-pool top.
+pub fn Curve.fits(self, dam: Dam) -> Bool { @targets.all(target => dam.holds(target)) }
+
+// A date has the same target in every year. A curve of 365 holds 28 February's for the leap day.
+pub fn Curve.target_on(self, date: Date) -> AcreFeet {
+  claim @targets.has(result)
+
+  same_day = if @targets.size == 366 {
+    Date { ..date, year: leap_year }
+  } else {
+    Date {
+      year: common_year,
+      month: date.month,
+      day: if date.month == 2 { min(date.day, 28) } else { date.day },
+    }
+  }
+
+  @targets[same_day.day_of_year() - 1]
+}
+
+const leap_year = 2000
+const common_year = 2001
