@@ -23,6 +23,10 @@ pub fn InflowRecord.year_count(self) -> Int { @inflows.size / 365 }
 pub fn InflowRecord.year_start(self, year: Int) -> Int {
   require 0 <= year <= @year_count()
 
+  // So the years leave out none of the record's days.
+  claim if year == 0 { result == 0 }
+  claim if year == @year_count() { result == @inflows.size }
+
   start = @first_day.plus_months(12 * year) else panic("a record ends on a date")
   time.days_between(@first_day, start)
 }

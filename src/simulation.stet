@@ -1,0 +1,84 @@
+// Replays a curve against a reservoir's inflow record, and sums up how it did.
+import ./curve { Curve }
+import ./inflow { InflowRecord }
+import ./water { AcreFeet, Dam, Day }
+
+pub type Kwh = Decimal(2)
+
+// An acre-foot gives about 1 kWh for each foot that it falls, and no plant has a 10,000-foot head.
+pub type KwhPerAcreFoot = Kwh where 0 < it <= 10_000
+
+// All that a replay needs besides the curve.
+pub data Site {
+  dam: Dam,
+  kwh_per_acre_foot: KwhPerAcreFoot,
+  initial_storage: AcreFeet,
+  record: InflowRecord,
+} where dam.holds(initial_storage)
+
+// Whether the day at this position keeps every rule, and takes up where the one before left off.
+spec fn is_right(site: Site, curve: Curve, days: [Day], at: Int) -> Bool {
+  day = days[at]
+  day.starting_storage == (if at == 0 { site.initial_storage } else { days[at - 1].ending_storage })
+    and day.inflow == site.record.inflows[at]
+    and day.target == curve.target_on(site.record.date_at(at))
+    and day.balances()
+    and day.spills_only_excess(site.dam)
+    and day.stays_in_pool(site.dam)
+    and day.follows_curve(site.dam)
+}
+
+// Returns one day for each inflow in the record.
+pub fn trace(site: Site, curve: Curve) -> List<Day> {
+  require curve.fits(site.dam)
+  claim result.size == site.record.inflows.size
+  claim every at in 0..result.size { is_right(site, curve, result, at) }
+
+  // Over the whole record, all the water is either let out or still there.
+  claim site.initial_storage + site.record.inflows.sum()
+    == result.sum(day => day.release + day.spill) + result[result.size - 1].ending_storage
+
+  var days = List<Day>(), storage = site.initial_storage
+  for at, inflow in site.record.inflows {
+    invariant days.size == at and site.dam.holds(storage)
+    invariant storage == if at == 0 { site.initial_storage } else { days[at - 1].ending_storage }
+    invariant every earlier in 0..at { is_right(site, curve, days, earlier) }
+    invariant site.initial_storage + site.record.inflows[..at].sum()
+      == days.sum(day => day.release + day.spill) + storage
+
+    day = site.dam.run_day(storage, inflow, curve.target_on(site.record.date_at(at)))
+    days.push(day)
+    storage = day.ending_storage
+  }
+
+  days
+}
+
+pub data Outcome { firm_energy: Kwh, spill_days: Size, yearly_energy: List<Kwh> }
+
+pub fn summarize(site: Site, days: [Day]) -> Outcome {
+  require days.size == site.record.inflows.size
+  claim result.spill_days == days.count(day => day.spill > 0)
+  claim result.yearly_energy.size == site.record.year_count()
+  claim every year, energy in result.yearly_energy {
+    energy.units
+      == site.kwh_per_acre_foot.units
+        * days[site.record.year_start(year)..site.record.year_start(year + 1)].sum(
+          day => day.release
+        )
+  }
+
+  claim every energy in result.yearly_energy { result.firm_energy <= energy }
+  claim result.yearly_energy.has(result.firm_energy)
+
+  yearly_energy = List<Kwh>.filled_by(site.record.year_count(), year => {
+    in_year = days[site.record.year_start(year)..site.record.year_start(year + 1)]
+    site.kwh_per_acre_foot * in_year.sum(day => day.release)
+  })
+
+  Outcome {
+    firm_energy: yearly_energy.min() else panic("a record has at least one year"),
+    spill_days: days.count(day => day.spill > 0),
+    yearly_energy,
+  }
+}
