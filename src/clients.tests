@@ -20,3 +20,11 @@ pub fn found_utility(founder: TestClient, name: Str) -> Text {
   expect reply.status() == 201
   "/utilities/{reply.text_at("id")}"
 }
+
+// Signs someone up, and has the admin give them a role.
+pub fn add_person(admin: TestClient, utility: Str, name: Str, role: Str) -> TestClient {
+  person = sign_up(name)
+  expect admin.put("{utility}/people/{name}", json.object().put("role", role).finish()).status()
+    == 200
+  person
+}

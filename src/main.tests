@@ -2,20 +2,34 @@
 import server/access_test { Customer }
 import server/request_search
 import server/scenarios
-import ./clients { found_utility, log_in, sign_up, with_server }
+import ./clients { add_person, found_utility, log_in, sign_up, with_server }
 
 with scenarios
 
 // Makes one utility, and sends each route that the tests below can't work out a request for.
 fn set_up_customer(name: Str) -> Customer {
-  (admin, spare) = (sign_up(name), log_in(name))
-  _ = found_utility(admin, "{name} power")
-  Customer { people: [admin], leavers: [(spare, spare.new_request("POST", "/logout", ""))] }
+  admin = sign_up(name)
+  utility = found_utility(admin, "{name} power")
+  planner = add_person(admin, utility, "{name}-planner", "planner")
+  leaver = add_person(admin, utility, "{name}-leaver", "admin")
+  spare = log_in(name)
+  Customer {
+    people: [admin, planner],
+    refused: [(planner, "PUT DELETE /utilities/:utility/people/*")],
+    leavers: [
+      (spare, spare.new_request("POST", "/logout", "")),
+      (leaver, admin.new_request("DELETE", "{utility}/people/{name}-leaver", "")),
+    ],
+  }
 }
 
 test "each route keeps utilities apart" {
   set_time_limit(5m)
-  access_test.run(with_server, set_up_customer)
+
+  // Account names are public, and any utility may take on any member, as it does a consultant.
+  access_test.run(with_server, set_up_customer, [
+    :shared_input("PUT /utilities/:utility/people/:name", "name"),
+  ])
 }
 
 test "no sequence of requests breaks a rule or causes a panic" (seed: request_search.Seed) {

@@ -16,9 +16,27 @@ pub UtilityIndexes is store.Indexes<Text, Private<Utility>> {
   }
 }
 
+pub type Role = admin | planner
+
+// A member's place in one utility. A consultant has one in each that they work for.
+pub data Person { name: Text, role: Role }
+pub type PersonKey = (Text, Text)  // the utility and the member
+
+pub data PersonIndexes { member: store.Index<Text>, admin_of: store.Index<Text> }
+
+pub PersonIndexes is store.Indexes<PersonKey, Private<Person>> {
+  fn add_keys(edit self, key: PersonKey, stored: Private<Person>) {
+    (utility, member) = key
+    @member.add(member)
+    if stored.read_for_index(@admin_of).role is :admin { @admin_of.add(utility) }
+  }
+}
+
 // Every row is private to its utility, whose id begins the row's key.
 pub type State {
   pub utilities: store.Table<Text, Private<Utility>, store.InMemory, UtilityIndexes> =
+    store.Table(),
+  pub people: store.Table<PersonKey, Private<Person>, store.InMemory, PersonIndexes> =
     store.Table(),
 }
 
@@ -26,21 +44,58 @@ pub State is store.Tables
 
 pub const database = saved_state.Database<State>.new()
 
+pub fn State.is_in(self, utility: Str, member: Str) -> Bool { @people.has((utility, member)) }
+
+fn State.is_admin(self, utility: Str, member: Str) -> Bool {
+  @people.all_with_key(it => it.admin_of, utility).keys().has((utility, member))
+}
+
 pub State is saved_state.Stored {
   keeps_members = true
 
+  // A rule with a message gives the caller 409. The routes keep the others themselves.
   fn rules(before: State, after: State, edit tx: Tx) {
-    // A new table won't compile until it's listed here.
-    State { utilities } = after
+    State { utilities: _, people: _ } = after  // A new table won't compile until it's listed here.
 
-    tx.guard_rule(
-      "a utility stays as it was founded",
-      utilities.all_old_rows(before.utilities, _ => false),
-    )
-    tx.guard_rule(
-      "a member founds at most 20 utilities",
-      utilities.count_by(it => it.founder, tx.user_id) <= 20,
-      message: "You can found at most 20 utilities.",
-    )
+    guard_utilities(before, after, edit tx)
+    guard_people(before, after, edit tx)
   }
+}
+
+fn guard_utilities(before: State, after: State, edit tx: Tx) {
+  tx.guard_rule(
+    "a utility stays as it was founded",
+    after.utilities.all_old_rows(before.utilities, _ => false),
+  )
+  tx.guard_rule(
+    "a member founds at most 20 utilities",
+    after.utilities.count_by(it => it.founder, tx.user_id) <= 20,
+    message: "You can found at most 20 utilities.",
+  )
+}
+
+fn guard_people(before: State, after: State, edit tx: Tx) {
+  by_admin = after.people.all_changes(before.people, ((utility, member), _, person) => {
+    is_founding_or_leaving =
+      member == tx.user_id and (not before.utilities.has(utility) or person is none)
+    is_founding_or_leaving or before.is_admin(utility, tx.user_id)
+  })
+
+  tx.guard_rule("only an admin gives out roles or removes others", by_admin)
+
+  has_admin = after.people.all_changes(before.people, ((utility, _), _, _) => {
+    after.people.count_by(it => it.admin_of, utility) >= 1
+  })
+
+  tx.guard_rule("a utility keeps an admin", has_admin, message: "A utility needs an admin.")
+
+  has_room = after.people.all_changes(before.people, ((utility, _), _, _) => {
+    after.people.count_under(utility) <= 500
+  })
+
+  tx.guard_rule(
+    "a utility has at most 500 people",
+    has_room,
+    message: "A utility can have at most 500 people.",
+  )
 }

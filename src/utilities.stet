@@ -1,19 +1,96 @@
-// The routes for utilities.
+// The routes for utilities and their people.
+import error
 import json { Json }
 import server/http { Created, Reply, Request, Response, SignedIn }
 import server/private_rows { Private }
 import server/verbs { Verbs }
-import ./state { database, Name, Utility }
+import ./access
+import ./paging { Page, Wanted }
+import ./state { database, Name, Person, Role, Utility }
 
-pub fn add_routes(edit router: http.Router<Text>) { router.write("POST /utilities", found) }
+pub fn add_routes(edit router: http.Router<Text>) {
+  router.write("POST /utilities", found)
+  router.read("GET /utilities", list)
+  router.read("GET /utilities/:utility/people", list_people)
+  router.write("PUT /utilities/:utility/people/:name", set_person)
+  router.write("DELETE /utilities/:utility/people/:name", remove_person)
+}
 
 data NewUtility is Json { name: Name }
-data UtilityView is Json { id: Text, name: Text }
+data UtilityView is Json { id: Text, name: Text, role: Role }
 
 fn found(caller: SignedIn<Text>, request: Request, new: NewUtility) -> Response {
   database.write(request, caller, (state, tx) => {
     id = tx.new_id()
-    state.utilities.insert(id, Private(id, Utility { name: new.name, founder: tx.user_id }))
-    Created(UtilityView { id, name: new.name }).respond()
+    founder = tx.members.get(tx.user_id) else panic("a caller is a member")
+    state.utilities.insert(id, Private(id, Utility { name: new.name, founder: founder.id }))
+    state.people.insert((id, founder.id), Private(id, Person { name: founder.name, role: :admin }))
+    Created(UtilityView { id, name: new.name, role: :admin }).respond()
+  })
+}
+
+// Lists the utilities that the caller is in.
+fn list(caller: SignedIn<Text>, request: Request, wanted: Wanted) -> Page<UtilityView> {
+  database.read(request, state => {
+    rows = state.people.all_with_key(it => it.member, caller.id)
+    Page(rows.page<UtilityView>(wanted.from, wanted.limit, ((id, _), person) => {
+      viewer = access.viewer_for(state, caller, id)
+      utility = state.utilities.get(id) else panic("a utility is never removed")
+      UtilityView { id, name: viewer.open(utility).name, role: viewer.open(person).role }
+    }))
+  })
+}
+
+data PersonView is Json { name: Text, role: Role }
+
+fn list_people(
+  caller: SignedIn<Text>,
+  request: Request,
+  utility: Str,
+  wanted: Wanted,
+) -> Page<PersonView> {
+  database.read(request, state => {
+    viewer = access.viewer_for(state, caller, utility)
+    Page(
+      state.people.all().under(utility).page<PersonView>(wanted.from, wanted.limit, (_, stored) => {
+        Person { name, role } = viewer.open(stored)
+        PersonView { name, role }
+      })
+    )
+  })
+}
+
+data NewRole is Json { role: Role }
+
+// Adds someone who has an account, or changes their role.
+fn set_person(
+  caller: SignedIn<Text>,
+  request: Request,
+  utility: Str,
+  name: Str,
+  new: NewRole,
+) -> Response {
+  database.write(request, caller, (state, tx) => {
+    access.writer_for(state, tx, utility).require_admin()
+    member = error.found(tx.members.by_name(name))
+    state.people.put((utility, member.id), Private(utility, Person {
+      name: member.name,
+      role: new.role,
+    }))
+
+    http.json_of(200, PersonView { name: member.name, role: new.role })
+  })
+}
+
+// Nobody is asked before they're added, so anyone may remove themselves.
+fn remove_person(caller: SignedIn<Text>, request: Request, utility: Str, name: Str) -> Response {
+  database.write(request, caller, (state, tx) => {
+    viewer = access.writer_for(state, tx, utility)
+    member = error.found(tx.members.by_name(name))
+    if not state.is_in(utility, member.id) { fail error.not_found() }
+    viewer.require_admin_or(member.id)
+    state.people.remove((utility, member.id))
+    tx.withhold_stored_responses(member.id)
+    http.empty(204)
   })
 }

@@ -1,5 +1,6 @@
+import tasks
 import server/scenarios { anonymous }
-import ./clients { found_utility, sign_up, with_server }
+import ./clients { add_person, found_utility, sign_up, with_server }
 
 with scenarios
 
@@ -18,5 +19,48 @@ test "a member founds at most 20 utilities" {
     for i in 0..20 { _ = found_utility(ann, "PUD {i}") }
     expect ann.post("/utilities", `{"name":"One more"}`).status() == 409
     _ = found_utility(sign_up("bo"), "Bo's PUD")
+  })
+}
+
+test "a consultant is in each utility that adds them, until they are removed or leave" {
+  with_server(() => {
+    (ann, bo) = (sign_up("ann"), sign_up("bo"))
+    (pine, oak) = (found_utility(ann, "Pine PUD"), found_utility(bo, "Oak PUD"))
+    cy = add_person(ann, pine, "cy", "planner")
+    expect cy.get("{oak}/people").status() == 404
+    expect bo.put("{oak}/people/cy", `{"role":"planner"}`).status() == 200
+    expect bo.put("{oak}/people/nobody", `{"role":"planner"}`).status() == 404
+
+    first_page = cy.get("/utilities?limit=1")
+    expect first_page.text_at("items.0.name") == "Pine PUD"
+    second_page = cy.get("/utilities?limit=1&from={first_page.text_at("next")}")
+    expect second_page.text_at("items.0.name") == "Oak PUD"
+    expect second_page.json_at("next") == "null"
+
+    expect cy.get("{pine}/people").int_at("items.size") == 2
+    expect cy.put("{pine}/people/cy", `{"role":"admin"}`).status() == 403
+    expect ann.delete("{pine}/people/cy").status() == 204
+    expect cy.get("{pine}/people").status() == 404
+    expect cy.get("/utilities").int_at("items.size") == 1
+
+    expect cy.delete("{oak}/people/bo").status() == 403
+    expect cy.delete("{oak}/people/cy").status() == 204
+    expect cy.get("/utilities").int_at("items.size") == 0
+  })
+}
+
+test "when both admins step down at once, one stays" {
+  with_server(() => {
+    ann = sign_up("ann")
+    pine = found_utility(ann, "Pine PUD")
+    bo = add_person(ann, pine, "bo", "admin")
+    (anns, bos) = simulate(
+      only: [],
+      () => tasks.all(
+        () => ann.delete("{pine}/people/ann").status(),
+        () => bo.put("{pine}/people/bo", `{"role":"planner"}`).status(),
+      ),
+    )
+    expect (anns, bos) is (204, 409) | (409, 200)
   })
 }

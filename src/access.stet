@@ -1,0 +1,53 @@
+// Who may do what. Handlers look inside rows only through these functions, and don't test the
+// caller themselves.
+import error
+import server/http
+import server/private_rows { Private, Reader }
+import server/saved_state { Tx }
+import ./state { Role, State }
+
+// One of a utility's people. The fields are private, so that a handler can't make one up.
+pub check Viewer { reader: Reader, member: Text, role: Role }
+
+pub fn viewer_for(state: State, caller: http.SignedIn<Text>, utility: Str) -> Viewer {
+  claim if succeeds { state.is_in(result.reader.owner, caller.id) }
+
+  admit(state, utility, caller.id)
+}
+
+// The viewer that a change is made for.
+pub fn writer_for(state: State, tx: Tx, utility: Str) -> Viewer {
+  claim if succeeds { state.is_in(result.reader.owner, tx.user_id) }
+
+  admit(state, utility, tx.user_id)
+}
+
+// An outsider gets 404, as if there were no such utility.
+fn admit(state: State, utility: Str, member: Str) -> Viewer {
+  stored = error.found(state.people.get((utility, member)))
+  reader = private_rows.read_as(utility)
+  person = stored.read(reader) else panic("a row belongs to the utility in its key")
+  Viewer { reader, member, role: person.role }
+}
+
+// Opens a row that was found under the viewer's utility.
+pub fn Viewer.open<T>(self, stored: Private<T>) -> read T {
+  claim stored.owner == @reader.owner
+
+  stored.read(@reader) else panic("a row belongs to the utility in its key")
+}
+
+pub fn Viewer.require_admin(self) {
+  claim succeeds == (@role is :admin)
+
+  if @role is not :admin {
+    fail error.forbidden("only an admin can do that", code: "not_admin")
+  }
+}
+
+// For removing what is one member's own, such as their place in the utility.
+pub fn Viewer.require_admin_or(self, member: Str) {
+  claim succeeds == (@role is :admin or @member == member)
+
+  if @member != member { @require_admin() }
+}
