@@ -4,7 +4,7 @@ import error
 import server/http
 import server/private_rows { Private, Reader }
 import server/saved_state { Tx }
-import ./state { Role, State }
+import ./state { Reservoir, Role, State }
 
 // One of a utility's people. The fields are private, so that a handler can't make one up.
 pub check Viewer { reader: Reader, member: Text, role: Role }
@@ -35,6 +35,10 @@ pub fn Viewer.open<T>(self, stored: Private<T>) -> read T {
   claim stored.owner == @reader.owner
 
   stored.read(@reader) else panic("a row belongs to the utility in its key")
+}
+
+pub fn Viewer.reservoir(self, state: State, id: Str) -> Reservoir {
+  error.found(state.reservoirs.read((@reader.owner, id), stored => copy @open(stored)))
 }
 
 pub fn Viewer.require_admin(self) {

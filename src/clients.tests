@@ -2,6 +2,7 @@
 import json
 import server/scenarios { TestClient, anonymous, as_user }
 import ./main
+import ./simulation { Kwh }
 
 pub fn with_server(scene: fn()) { scenarios.run(main.main, scene) }
 
@@ -27,4 +28,25 @@ pub fn add_person(admin: TestClient, utility: Str, name: Str, role: Str) -> Test
   expect admin.put("{utility}/people/{name}", json.object().put("role", role).finish()).status()
     == 200
   person
+}
+
+// The body for a reservoir with a wet year, of 60 acre-feet a day, and then a leap year of none.
+pub fn sample_reservoir(name: Str) -> Text {
+  json.object()
+    .put("name", name)
+    .put("dead_pool", 100)
+    .put("flood_pool_top", 1_000)
+    .put("turbine_capacity", 50)
+    .put("kwh_per_acre_foot", Kwh.units(250))
+    .put("initial_storage", 500)
+    .put("first_day", "1963-01-01")
+    .put("inflows", List.filled(365, 60) + List.filled(366, 0))
+    .finish()
+}
+
+// Returns the new reservoir's path.
+pub fn add_reservoir(planner: TestClient, utility: Str, name: Str) -> Text {
+  reply = planner.post("{utility}/reservoirs", sample_reservoir(name))
+  expect reply.status() == 201
+  "{utility}/reservoirs/{reply.text_at("id")}"
 }

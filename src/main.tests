@@ -2,7 +2,7 @@
 import server/access_test { Customer }
 import server/request_search
 import server/scenarios
-import ./clients { add_person, found_utility, log_in, sign_up, with_server }
+import ./clients { add_person, add_reservoir, found_utility, log_in, sign_up, with_server }
 
 with scenarios
 
@@ -13,9 +13,13 @@ fn set_up_customer(name: Str) -> Customer {
   planner = add_person(admin, utility, "{name}-planner", "planner")
   leaver = add_person(admin, utility, "{name}-leaver", "admin")
   spare = log_in(name)
+  _ = add_reservoir(admin, utility, "{name} lake")
   Customer {
     people: [admin, planner],
-    refused: [(planner, "PUT DELETE /utilities/:utility/people/*")],
+    refused: [
+      (planner, "PUT DELETE /utilities/:utility/people/*"),
+      (planner, "DELETE /utilities/:utility/reservoirs/:reservoir"),
+    ],
     leavers: [
       (spare, spare.new_request("POST", "/logout", "")),
       (leaver, admin.new_request("DELETE", "{utility}/people/{name}-leaver", "")),

@@ -2,6 +2,7 @@
 import server/private_rows { Private }
 import server/saved_state { Tx }
 import server/store
+import ./simulation { Site }
 
 pub type Name = Text
   where not it.is_blank() and it.char_count() <= 120, "must have 1 to 120 characters"
@@ -32,12 +33,16 @@ pub PersonIndexes is store.Indexes<PersonKey, Private<Person>> {
   }
 }
 
+pub data Reservoir { name: Name, site: Site }
+pub type ReservoirKey = (Text, Text)  // the utility and the reservoir
+
 // Every row is private to its utility, whose id begins the row's key.
 pub type State {
   pub utilities: store.Table<Text, Private<Utility>, store.InMemory, UtilityIndexes> =
     store.Table(),
   pub people: store.Table<PersonKey, Private<Person>, store.InMemory, PersonIndexes> =
     store.Table(),
+  pub reservoirs: store.Table<ReservoirKey, Private<Reservoir>> = store.Table(),
 }
 
 pub State is store.Tables
@@ -55,10 +60,12 @@ pub State is saved_state.Stored {
 
   // A rule with a message gives the caller 409. The routes keep the others themselves.
   fn rules(before: State, after: State, edit tx: Tx) {
-    State { utilities: _, people: _ } = after  // A new table won't compile until it's listed here.
+    // A new table won't compile until it's listed here.
+    State { utilities: _, people: _, reservoirs: _ } = after
 
     guard_utilities(before, after, edit tx)
     guard_people(before, after, edit tx)
+    guard_reservoirs(before, after, edit tx)
   }
 }
 
@@ -97,5 +104,30 @@ fn guard_people(before: State, after: State, edit tx: Tx) {
     "a utility has at most 500 people",
     has_room,
     message: "A utility can have at most 500 people.",
+  )
+}
+
+fn guard_reservoirs(before: State, after: State, edit tx: Tx) {
+  is_allowed = after.reservoirs.all_changes(before.reservoirs, ((utility, _), was, now) => {
+    match (was, now) {
+      (none, _) => before.is_in(utility, tx.user_id)
+      (some(_), none) => before.is_admin(utility, tx.user_id)
+      (some(_), some(_)) => false
+    }
+  })
+
+  tx.guard_rule(
+    "a reservoir is added by its utility, never edited, and removed by an admin",
+    is_allowed,
+  )
+
+  has_room = after.reservoirs.all_changes(before.reservoirs, ((utility, _), _, _) => {
+    after.reservoirs.count_under(utility) <= 100
+  })
+
+  tx.guard_rule(
+    "a utility has at most 100 reservoirs",
+    has_room,
+    message: "A utility can have at most 100 reservoirs.",
   )
 }

@@ -1,0 +1,139 @@
+// The routes for a utility's reservoirs. A reservoir can't be edited, so that all of its backtests
+// can be compared.
+import error
+import json { Json }
+import time { Date }
+import server/http { Created, Reply, Request, Response, SignedIn }
+import server/private_rows { Private }
+import server/verbs { Verbs }
+import ./access
+import ./fields
+import ./inflow { InflowRecord }
+import ./paging { Page, Wanted }
+import ./simulation { KwhPerAcreFoot, Site }
+import ./state { database, Name, Reservoir }
+import ./water { AcreFeet, Dam }
+
+pub fn add_routes(edit router: http.Router<Text>) {
+  // The longest record of the largest inflows is 0.8 MB, before any whitespace.
+  router.with(http.Options { max_body: 2_000_000 }, group => {
+    group.write("POST /utilities/:utility/reservoirs", create)
+  })
+
+  router.read("GET /utilities/:utility/reservoirs", list)
+  router.read("GET /utilities/:utility/reservoirs/:reservoir", show)
+  router.write("DELETE /utilities/:utility/reservoirs/:reservoir", delete)
+}
+
+data NewReservoir is Json {
+  name: Name,
+  dead_pool: AcreFeet,
+  flood_pool_top: AcreFeet,
+  turbine_capacity: AcreFeet,
+  kwh_per_acre_foot: KwhPerAcreFoot,
+  initial_storage: AcreFeet,
+  first_day: Date,
+  inflows: List<AcreFeet>,
+}
+
+fn NewReservoir.checked(self) -> Reservoir {
+  dam = Dam {
+    dead_pool: @dead_pool,
+    flood_pool_top: @flood_pool_top,
+    turbine_capacity: @turbine_capacity,
+  }
+
+  fields.check("flood_pool_top", @flood_pool_top >= @dead_pool, "can't be below dead_pool")
+  fields.check(
+    "initial_storage",
+    dam.holds(@initial_storage),
+    "must be from dead_pool to flood_pool_top",
+  )
+  fields.check(
+    "inflows",
+    inflow.is_whole_years(@first_day, @inflows.size),
+    "must have a number for each day of 1 to 200 whole years, with their leap days",
+  )
+
+  record = InflowRecord { first_day: @first_day, inflows: @inflows }
+  site = Site {
+    dam,
+    kwh_per_acre_foot: @kwh_per_acre_foot,
+    initial_storage: @initial_storage,
+    record,
+  }
+
+  Reservoir { name: @name, site }
+}
+
+data ReservoirView is Json {
+  id: Text,
+  name: Text,
+  dead_pool: Int,
+  flood_pool_top: Int,
+  turbine_capacity: Int,
+  kwh_per_acre_foot: KwhPerAcreFoot,
+  initial_storage: Int,
+  first_day: Date,
+  years: Int,
+}
+
+fn view_of(id: Str, reservoir: Reservoir) -> ReservoirView {
+  site = reservoir.site
+  ReservoirView {
+    id,
+    name: reservoir.name,
+    dead_pool: site.dam.dead_pool,
+    flood_pool_top: site.dam.flood_pool_top,
+    turbine_capacity: site.dam.turbine_capacity,
+    kwh_per_acre_foot: site.kwh_per_acre_foot,
+    initial_storage: site.initial_storage,
+    first_day: site.record.first_day,
+    years: site.record.year_count(),
+  }
+}
+
+fn create(caller: SignedIn<Text>, request: Request, utility: Str, new: NewReservoir) -> Response {
+  database.write(request, caller, (state, tx) => {
+    _ = access.writer_for(state, tx, utility)
+    (id, reservoir) = (tx.new_id(), new.checked())
+    view = view_of(id, reservoir)
+    state.reservoirs.insert((utility, id), Private(utility, reservoir))
+    Created(view).respond()
+  })
+}
+
+fn list(
+  caller: SignedIn<Text>,
+  request: Request,
+  utility: Str,
+  wanted: Wanted,
+) -> Page<ReservoirView> {
+  database.read(request, state => {
+    viewer = access.viewer_for(state, caller, utility)
+    rows = state.reservoirs.all().under(utility)
+    Page(
+      rows.page<ReservoirView>(
+        wanted.from,
+        wanted.limit,
+        ((_, id), stored) => view_of(id, viewer.open(stored)),
+      )
+    )
+  })
+}
+
+fn show(caller: SignedIn<Text>, request: Request, utility: Str, reservoir: Str) -> ReservoirView {
+  database.read(request, state => {
+    viewer = access.viewer_for(state, caller, utility)
+    view_of(reservoir, viewer.reservoir(state, reservoir))
+  })
+}
+
+fn delete(caller: SignedIn<Text>, request: Request, utility: Str, reservoir: Str) -> Response {
+  database.write(request, caller, (state, tx) => {
+    access.writer_for(state, tx, utility).require_admin()
+    if not state.reservoirs.has((utility, reservoir)) { fail error.not_found() }
+    state.reservoirs.remove((utility, reservoir))
+    http.empty(204)
+  })
+}
