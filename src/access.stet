@@ -4,7 +4,9 @@ import error
 import server/http
 import server/private_rows { Private, Reader }
 import server/saved_state { Tx }
-import ./state { Reservoir, Role, State }
+import ./curve { Curve }
+import ./simulation { Outcome, Site }
+import ./state { Backtest, BacktestKey, Reservoir, Role, State }
 
 // One of a utility's people. The fields are private, so that a handler can't make one up.
 pub check Viewer { reader: Reader, member: Text, role: Role }
@@ -26,19 +28,27 @@ pub fn writer_for(state: State, tx: Tx, utility: Str) -> Viewer {
 fn admit(state: State, utility: Str, member: Str) -> Viewer {
   stored = error.found(state.people.get((utility, member)))
   reader = private_rows.read_as(utility)
-  person = stored.read(reader) else panic("a row belongs to the utility in its key")
-  Viewer { reader, member, role: person.role }
+  Viewer { reader, member, role: open_row(reader, stored).role }
 }
 
 // Opens a row that was found under the viewer's utility.
 pub fn Viewer.open<T>(self, stored: Private<T>) -> read T {
   claim stored.owner == @reader.owner
 
-  stored.read(@reader) else panic("a row belongs to the utility in its key")
+  open_row(@reader, stored)
 }
 
 pub fn Viewer.reservoir(self, state: State, id: Str) -> Reservoir {
   error.found(state.reservoirs.read((@reader.owner, id), stored => copy @open(stored)))
+}
+
+pub fn Viewer.backtest(self, state: State, reservoir: Str, id: Str) -> Backtest {
+  error.found(state.backtests.read((@reader.owner, reservoir, id), stored => copy @open(stored)))
+}
+
+// Returns none until the backtest has been replayed.
+pub fn Viewer.outcome(self, state: State, reservoir: Str, id: Str) -> Outcome? {
+  state.outcomes.read((@reader.owner, reservoir, id), stored => copy @open(stored))
 }
 
 pub fn Viewer.require_admin(self) {
@@ -54,4 +64,18 @@ pub fn Viewer.require_admin_or(self, member: Str) {
   claim succeeds == (@role is :admin or @member == member)
 
   if @member != member { @require_admin() }
+}
+
+// What a job needs to replay a backtest, or none if that has been deleted. This asks for no caller,
+// so package.stet lets only src/replays use it.
+pub fn replay_inputs(state: State, key: BacktestKey) -> (Site, Curve)? {
+  (utility, reservoir, _) = key
+  reader = private_rows.read_as(utility)
+  backtest = try state.backtests.get(key)
+  stored = state.reservoirs.get((utility, reservoir)) else panic("a backtest has its reservoir")
+  (open_row(reader, stored).site, open_row(reader, backtest).curve)
+}
+
+fn open_row<T>(reader: Reader, stored: Private<T>) -> read T {
+  stored.read(reader) else panic("a row belongs to the utility in its key")
 }

@@ -1,6 +1,6 @@
 // Steps that the scenes share. They run the real server on a simulated network, disk and clock.
 import json
-import server/scenarios { TestClient, anonymous, as_user }
+import server/scenarios { Reply, TestClient, anonymous, as_user, becomes_true }
 import ./main
 import ./simulation { Kwh }
 
@@ -49,4 +49,21 @@ pub fn add_reservoir(planner: TestClient, utility: Str, name: Str) -> Text {
   reply = planner.post("{utility}/reservoirs", sample_reservoir(name))
   expect reply.status() == 201
   "{utility}/reservoirs/{reply.text_at("id")}"
+}
+
+// The body for a curve that has one target all year.
+pub fn flat_curve(name: Str, target: Int) -> Text {
+  json.object().put("name", name).put("targets", List.filled(365, target)).finish()
+}
+
+// Returns the new backtest's path.
+pub fn submit_flat(planner: TestClient, reservoir: Str, name: Str, target: Int) -> Text {
+  reply = planner.post("{reservoir}/backtests", flat_curve(name, target))
+  expect reply.status() == 202
+  "{reservoir}/backtests/{reply.text_at("id")}"
+}
+
+pub fn await_result(planner: TestClient, backtest: Str) -> Reply {
+  expect becomes_true(2m, () => planner.get(backtest).text_at("status") == "done")
+  planner.get(backtest)
 }

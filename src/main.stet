@@ -12,18 +12,27 @@ import server/private_rows
 import server/saved_state
 import ./access
 import ./accounts
+import ./backtests
+import ./replays
 import ./reservoirs
 import ./state { database }
 import ./utilities
 
-// A utility's rows can only be opened for one of its people. That takes this claim and those in
-// access.stet. It trusts sign-in, and doesn't follow what a row held once that's been read.
-claim never uses private_rows.read_as except [access.viewer_for, access.writer_for]
+// A utility's rows can only be opened for one of its people, or to replay its curve. That takes
+// this claim and those in access.stet. It trusts sign-in, and doesn't follow what a row held once
+// that's been read.
+claim never uses private_rows.read_as except [
+  access.viewer_for,
+  access.writer_for,
+  access.replay_inputs,
+]
 
 fn add_routes(edit router: http.Router<Text>) {
   accounts.add_routes(edit router)
   utilities.add_routes(edit router)
   reservoirs.add_routes(edit router)
+  backtests.add_routes(edit router)
+  replays.run_in_background(edit router)
   router.health("/healthz", () => true)
 }
 

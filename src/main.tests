@@ -2,7 +2,9 @@
 import server/access_test { Customer }
 import server/request_search
 import server/scenarios
-import ./clients { add_person, add_reservoir, found_utility, log_in, sign_up, with_server }
+import ./clients {
+  add_person, add_reservoir, await_result, submit_flat, found_utility, log_in, sign_up, with_server,
+}
 
 with scenarios
 
@@ -13,7 +15,8 @@ fn set_up_customer(name: Str) -> Customer {
   planner = add_person(admin, utility, "{name}-planner", "planner")
   leaver = add_person(admin, utility, "{name}-leaver", "admin")
   spare = log_in(name)
-  _ = add_reservoir(admin, utility, "{name} lake")
+  lake = add_reservoir(admin, utility, "{name} lake")
+  _ = await_result(admin, submit_flat(admin, lake, "{name} curve", 500))
   Customer {
     people: [admin, planner],
     refused: [

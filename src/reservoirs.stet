@@ -134,6 +134,8 @@ fn delete(caller: SignedIn<Text>, request: Request, utility: Str, reservoir: Str
     access.writer_for(state, tx, utility).require_admin()
     if not state.reservoirs.has((utility, reservoir)) { fail error.not_found() }
     state.reservoirs.remove((utility, reservoir))
+    _ = state.backtests.remove_range(:under((utility, reservoir)))
+    _ = state.outcomes.remove_range(:under((utility, reservoir)))
     http.empty(204)
   })
 }

@@ -2,7 +2,8 @@
 import server/private_rows { Private }
 import server/saved_state { Tx }
 import server/store
-import ./simulation { Site }
+import ./curve { Curve }
+import ./simulation { Outcome, Site }
 
 pub type Name = Text
   where not it.is_blank() and it.char_count() <= 120, "must have 1 to 120 characters"
@@ -36,6 +37,17 @@ pub PersonIndexes is store.Indexes<PersonKey, Private<Person>> {
 pub data Reservoir { name: Name, site: Site }
 pub type ReservoirKey = (Text, Text)  // the utility and the reservoir
 
+// A submitted curve. Once it has been replayed, it has an Outcome under the same key.
+pub data Backtest {
+  name: Name,
+  submitter: Text,
+  submitter_name: Text,
+  submitted_at: Moment,
+  curve: Curve,
+}
+
+pub type BacktestKey = (Text, Text, Text)  // the utility, the reservoir and the backtest
+
 // Every row is private to its utility, whose id begins the row's key.
 pub type State {
   pub utilities: store.Table<Text, Private<Utility>, store.InMemory, UtilityIndexes> =
@@ -43,6 +55,8 @@ pub type State {
   pub people: store.Table<PersonKey, Private<Person>, store.InMemory, PersonIndexes> =
     store.Table(),
   pub reservoirs: store.Table<ReservoirKey, Private<Reservoir>> = store.Table(),
+  pub backtests: store.Table<BacktestKey, Private<Backtest>> = store.Table(),
+  pub outcomes: store.Table<BacktestKey, Private<Outcome>> = store.Table(),
 }
 
 pub State is store.Tables
@@ -57,15 +71,17 @@ fn State.is_admin(self, utility: Str, member: Str) -> Bool {
 
 pub State is saved_state.Stored {
   keeps_members = true
+  keeps_jobs = true
 
   // A rule with a message gives the caller 409. The routes keep the others themselves.
   fn rules(before: State, after: State, edit tx: Tx) {
     // A new table won't compile until it's listed here.
-    State { utilities: _, people: _, reservoirs: _ } = after
+    State { utilities: _, people: _, reservoirs: _, backtests: _, outcomes: _ } = after
 
     guard_utilities(before, after, edit tx)
     guard_people(before, after, edit tx)
     guard_reservoirs(before, after, edit tx)
+    guard_backtests(before, after, edit tx)
   }
 }
 
@@ -129,5 +145,45 @@ fn guard_reservoirs(before: State, after: State, edit tx: Tx) {
     "a utility has at most 100 reservoirs",
     has_room,
     message: "A utility can have at most 100 reservoirs.",
+  )
+}
+
+fn guard_backtests(before: State, after: State, edit tx: Tx) {
+  is_allowed = after.backtests.all_changes(before.backtests, ((utility, _, _), was, now) => {
+    before.is_in(utility, tx.user_id) and (was is none or now is none)
+  })
+
+  tx.guard_rule("a backtest is added or removed by its utility, and never edited", is_allowed)
+
+  // A job has no caller.
+  is_final = after.outcomes.all_changes(before.outcomes, (key, was, now) => {
+    if now is none { not after.backtests.has(key) } else { was is none and tx.user_id == "" }
+  })
+
+  tx.guard_rule(
+    "only a job saves a result, which is kept unchanged as long as its backtest",
+    is_final,
+  )
+
+  has_parents = after.reservoirs.all_changes(before.reservoirs, (key, _, now) => {
+    now is not none or after.backtests.count_under(key) == 0
+  })
+    and after.backtests.all_changes(before.backtests, (key, _, now) => {
+      if now is none { not after.outcomes.has(key) } else { after.reservoirs.has((key.0, key.1)) }
+    })
+    and after.outcomes.all_changes(
+      before.outcomes,
+      (key, _, now) => now is none or after.backtests.has(key),
+    )
+  tx.guard_rule("a backtest has its reservoir, and a result has its backtest", has_parents)
+
+  has_room = after.backtests.all_changes(before.backtests, ((utility, _, _), _, now) => {
+    now is none or after.backtests.count_under(utility) <= 10_000
+  })
+
+  tx.guard_rule(
+    "a utility has at most 10,000 backtests",
+    has_room,
+    message: "A utility can keep at most 10,000 backtests.",
   )
 }

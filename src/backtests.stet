@@ -1,0 +1,103 @@
+// The routes that submit a curve and show how it did.
+import format
+import json { Json }
+import time { Date }
+import server/http { Accepted, Reply, Request, Response, SignedIn }
+import server/private_rows { Private }
+import server/verbs { Verbs }
+import ./access
+import ./curve { Curve, Targets }
+import ./fields
+import ./replays
+import ./simulation { Kwh, Outcome }
+import ./state { Backtest, database, Name }
+
+pub fn add_routes(edit router: http.Router<Text>) {
+  router.write("POST /utilities/:utility/reservoirs/:reservoir/backtests", submit)
+  router.read("GET /utilities/:utility/reservoirs/:reservoir/backtests/:backtest", show)
+}
+
+type Status = queued | done
+
+data Summary is Json {
+  id: Text,
+  name: Text,
+  submitted_by: Text,
+  submitted_at: Moment,
+  status: Status,
+  firm_energy_kwh: Kwh?,
+  spill_days: Size?,
+}
+
+fn summary_of(id: Str, backtest: Backtest, outcome: Outcome?) -> Summary {
+  Summary {
+    id,
+    name: backtest.name,
+    submitted_by: backtest.submitter_name,
+    submitted_at: backtest.submitted_at,
+    status: if outcome is none { :queued } else { :done },
+    firm_energy_kwh: outcome?.firm_energy,
+    spill_days: outcome?.spill_days,
+  }
+}
+
+data NewBacktest is Json { name: Name, targets: Targets }
+
+fn submit(
+  caller: SignedIn<Text>,
+  request: Request,
+  utility: Str,
+  reservoir: Str,
+  new: NewBacktest,
+) -> Response {
+  database.write(request, caller, (state, tx) => {
+    viewer = access.writer_for(state, tx, utility)
+    curve = Curve { targets: new.targets }
+    dam = viewer.reservoir(state, reservoir).site.dam
+    fields.check("targets", curve.fits(dam), "must all be from dead_pool to flood_pool_top")
+
+    id = tx.new_id()
+    submitter = tx.members.get(tx.user_id) else panic("a caller is a member")
+    backtest = Backtest {
+      name: new.name,
+      submitter: submitter.id,
+      submitter_name: submitter.name,
+      submitted_at: tx.now,
+      curve,
+    }
+
+    state.backtests.insert((utility, reservoir, id), Private(utility, backtest))
+    replays.add(edit tx, (utility, reservoir, id))
+    Accepted(summary_of(id, backtest, none)).respond()
+  })
+}
+
+data Year { first_day: Date, energy_kwh: Kwh }
+data Details is Json { summary: format.Flat<Summary>, years: List<Year>?, targets: Targets }
+
+fn show(
+  caller: SignedIn<Text>,
+  request: Request,
+  utility: Str,
+  reservoir: Str,
+  backtest: Str,
+) -> Details {
+  database.read(request, state => {
+    viewer = access.viewer_for(state, caller, utility)
+    found = viewer.backtest(state, reservoir, backtest)
+    outcome = viewer.outcome(state, reservoir, backtest)
+    record = viewer.reservoir(state, reservoir).site.record
+    years = outcome.map(done => List.filled_by(done.yearly_energy.size, year => {
+      Year {
+        first_day: record.date_at(record.year_start(year)),
+        energy_kwh: done.yearly_energy[year],
+      }
+    }))
+
+    Details {
+      summary: format.Flat(summary_of(backtest, found, outcome)),
+      years,
+      targets: found.curve.targets,
+    }
+  })
+}
