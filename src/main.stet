@@ -49,7 +49,7 @@ fn main() {
 
   // Check the settings first, since opening the data may upgrade it, and that can't be undone.
   http_config.validate(host)
-  with saved_state.Store = database.open() {
+  with saved_state.Store = database.open(), replays.Turns = replays.new_turns() {
     cores.each(config.core_count(port), _ => {
       http.serve(
         host,

@@ -1,26 +1,42 @@
-// Replays submitted curves in the background.
+// Replays submitted curves in the background, fairly. A replay passes through two queues:
+// - `Replays` is saved, so it outlasts a restart. It lets out one replay at a time for each person,
+//   so a sweep never has more than one ahead of anybody else, even in the same utility.
+// - `Turns` shares the workers between utilities, however many people each has.
 import cores
 import error
 import json { Json }
+import runtime
+import sha256
+import tasks
 import server/http
 import server/jobs
 import server/private_rows { Private }
 import server/saved_state { Tx }
+import server/work_queue
 import ./access
 import ./simulation { Outcome }
 import ./state { BacktestKey, database, State }
 
-data Replay { utility: Text, reservoir: Text, backtest: Text }
-Replay is Json { is_saved = true }
+pub data Replay { utility: Text, reservoir: Text, backtest: Text }
+pub Replay is Json { is_saved = true }
 
 fn Replay.key(self) -> BacktestKey { (@utility, @reservoir, @backtest) }
 
-// These jobs are saved, so they outlast a restart. Each belongs to the person who submitted it.
 data Replays {}
 
 Replays is jobs.Queue {
   name = "replays"
   Value = Replay
+}
+
+pub locked port Turns = work_queue.Queue<Replay, Outcome?>
+
+const worker_count = 2
+const max_people_at_once = 512
+
+pub fn new_turns() -> work_queue.Queue<Replay, Outcome?> {
+  // `Replays` never lets out more than this, so none is refused.
+  work_queue.new(max_people_at_once, reserve: 0)
 }
 
 // Call this in the change that saves the backtest.
@@ -32,8 +48,24 @@ pub fn add(edit tx: Tx, key: BacktestKey) {
 
 pub fn run_in_background(edit router: http.Router<Text>) {
   // Nothing about a saved curve can make its replay fail, so a failure is worth trying again.
-  options = jobs.Options { give_up: :not_ever }
-  router.background(() => Replays {}.run(database, :exact, job => run(job.value), save, options))
+  options = jobs.Options {
+    give_up: :not_ever,
+    max_concurrent: max_people_at_once,
+    max_concurrent_per_owner: 1,
+  }
+
+  router.background(
+    () => Replays {}.run(database, :exact, job => take_turn(job.value), save, options)
+  )
+  router.background(() => tasks.each_index(worker_count, _ => work_queue.worker(Turns, run)))
+}
+
+// Waits for a worker to run the replay, in its utility's turn.
+fn take_turn(replay: Replay) -> Outcome? {
+  // A saved job has no request to say whose it is. Tenants are numbered from 1.
+  digest = sha256.sha256(replay.utility)
+  runtime.set_tenant(1 + Int(digest.be32(0) else panic("a digest has 32 bytes")))
+  work_queue.call(Turns, replay)
 }
 
 // Returns none if the backtest has been deleted.

@@ -1,15 +1,19 @@
 import tasks
-import server/scenarios { Reply, TestClient, stored_rows, wait }
-import ./clients { add_reservoir, await_result, flat_curve, found_utility, sign_up, with_server }
-
-with scenarios
+import server/scenarios {
+  Reply, TestClient, becomes_true, kill, set_disk_fault, start, stored_rows, wait,
+}
+import ./clients {
+  add_person, submit_flat, add_reservoir, await_result, flat_curve, found_utility, sign_up,
+  with_server,
+}
 
 fn submit_with_key(planner: TestClient, lake: Str, i: Int) -> Reply {
   planner.with_header("idempotency-key", "key-{i}").post("{lake}/backtests", flat_curve("{i}", 500))
 }
 
 // This runs many times, with a crash, a power loss or a disk fault at each write in turn.
-test "whatever fails, an accepted curve gets its result, and a retry doesn't save it twice" {
+test "whatever fails, an accepted curve gets its result, and a retry doesn't save it twice"
+    with scenarios {
   set_time_limit(5m)
   with_server(() => {
     ann = sign_up("ann")
@@ -32,4 +36,64 @@ test "whatever fails, an accepted curve gets its result, and a retry doesn't sav
 
     expect stored_rows("backtests").size == 2
   })
+}
+
+test "a consultant's sweep doesn't delay a planner's run, even after a restart" with scenarios {
+  set_time_limit(5m)
+  with_server(() => {
+    (ann, bo) = (sign_up("ann"), sign_up("bo"))
+    (pine, oak) = (found_utility(ann, "Pine PUD"), found_utility(bo, "Oak PUD"))
+    (pine_lake, oak_lake) = (add_reservoir(ann, pine, "Pine"), add_reservoir(bo, oak, "Oak"))
+    consultant = add_person(ann, pine, "cy", "planner")
+
+    // A replay takes no simulated time, so a slow disk is what makes the backlog.
+    set_disk_fault(:slow(100ms))
+    _ = tasks.map_index(200, i => submit_flat(consultant, pine_lake, "{i}", 100 + i))
+    (anns, bos) = tasks.all(
+      () => submit_flat(ann, pine_lake, "same utility", 500),
+      () => submit_flat(bo, oak_lake, "another utility", 500),
+    )
+
+    if each(false, true) {
+      kill()
+      start([])
+    }
+
+    expect becomes_true(
+      1s,
+      () => [ann.get(anns), bo.get(bos)].all(it => it.text_at("status") == "done"),
+    )
+    expect stored_rows("outcomes").size < 30
+
+    set_disk_fault(:ok)
+    wait(10s)
+    expect stored_rows("outcomes").size == 202
+  })
+}
+
+fn wait_for_turn(utility: Str) -> Duration {
+  began = Clock.monotonic()
+  _ = take_turn(Replay { utility, reservoir: "r", backtest: "b" }) catch e { panic("{e}") }
+  Clock.monotonic() - began
+}
+
+fn take_a_second(_replay: Replay) -> Outcome? {
+  _ = tasks.sleep(1s)
+  none
+}
+
+test "a utility with many people waiting doesn't hold up one with few" with Turns = new_turns() {
+  (crowd, alone) = tasks.cancel_when(
+    () => tasks.all(
+      () => tasks.map_index(40, _ => wait_for_turn("large")),
+      () => {
+        _ = tasks.sleep(500ms)
+        wait_for_turn("small")
+      },
+    ),
+    () => tasks.each_index(worker_count, _ => work_queue.worker(Turns, take_a_second)),
+  )
+
+  expect alone < 3s
+  expect crowd.any(waited => waited >= 20s)
 }
