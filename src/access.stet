@@ -42,6 +42,10 @@ pub fn Viewer.reservoir(self, state: State, id: Str) -> Reservoir {
   error.found(state.reservoirs.read((@reader.owner, id), stored => copy @open(stored)))
 }
 
+pub fn Viewer.require_reservoir(self, state: State, id: Str) {
+  if not state.reservoirs.has((@reader.owner, id)) { fail error.not_found() }
+}
+
 pub fn Viewer.backtest(self, state: State, reservoir: Str, id: Str) -> Backtest {
   error.found(state.backtests.read((@reader.owner, reservoir, id), stored => copy @open(stored)))
 }

@@ -8,13 +8,16 @@ import server/verbs { Verbs }
 import ./access
 import ./curve { Curve, Targets }
 import ./fields
+import ./paging { Page, Wanted }
 import ./replays
 import ./simulation { Kwh, Outcome }
-import ./state { Backtest, database, Name }
+import ./state { Backtest, database, Name, standing }
 
 pub fn add_routes(edit router: http.Router<Text>) {
   router.write("POST /utilities/:utility/reservoirs/:reservoir/backtests", submit)
   router.read("GET /utilities/:utility/reservoirs/:reservoir/backtests/:backtest", show)
+  router.read("GET /utilities/:utility/reservoirs/:reservoir/backtests", list)
+  router.read("GET /utilities/:utility/reservoirs/:reservoir/ranking", ranking)
 }
 
 type Status = queued | done
@@ -99,5 +102,49 @@ fn show(
       years,
       targets: found.curve.targets,
     }
+  })
+}
+
+// Lists a reservoir's backtests, with the newest first.
+fn list(
+  caller: SignedIn<Text>,
+  request: Request,
+  utility: Str,
+  reservoir: Str,
+  wanted: Wanted,
+) -> Page<Summary> {
+  database.read(request, state => {
+    viewer = access.viewer_for(state, caller, utility)
+    viewer.require_reservoir(state, reservoir)
+    rows = state.backtests.all().under((utility, reservoir)).reversed()
+    Page(rows.page<Summary>(wanted.from, wanted.limit, ((_, _, id), stored) => {
+      summary_of(id, viewer.open(stored), viewer.outcome(state, reservoir, id))
+    }))
+  })
+}
+
+data Ranked is Json { rank: Int, summary: format.Flat<Summary> }
+
+// Lists those that are done, with the best first. Those that tie share a rank.
+fn ranking(
+  caller: SignedIn<Text>,
+  request: Request,
+  utility: Str,
+  reservoir: Str,
+  wanted: Wanted,
+) -> Page<Ranked> {
+  database.read(request, state => {
+    viewer = access.viewer_for(state, caller, utility)
+    viewer.require_reservoir(state, reservoir)
+    rows = state.outcomes.all_by(it => it.standing).under((utility, reservoir))
+    Page(rows.page<Ranked>(wanted.from, wanted.limit, (key, stored) => {
+      outcome = viewer.open(stored)
+      better = state.outcomes
+        .all_by(it => it.standing)
+        .under((utility, reservoir))
+        .before(standing(key, outcome))
+      summary = summary_of(key.2, viewer.backtest(state, reservoir, key.2), outcome)
+      Ranked { rank: better.count() + 1, summary: format.Flat(summary) }
+    }))
   })
 }

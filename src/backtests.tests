@@ -1,5 +1,7 @@
 import server/scenarios
-import ./clients { add_reservoir, await_result, flat_curve, found_utility, sign_up, with_server }
+import ./clients {
+  add_reservoir, await_result, flat_curve, found_utility, sign_up, submit_flat, with_server,
+}
 
 with scenarios
 
@@ -40,5 +42,37 @@ test "a curve has to cover the year, and stay from the dead pool to the flood-po
     }
 
     expect ann.post("{pine}/reservoirs/none/backtests", flat_curve("a", 500)).status() == 404
+  })
+}
+
+fn column(page: scenarios.Reply, field: Str) -> List<Text> {
+  List.filled_by(page.int_at("items.size"), i => page.text_at("items.{i}.{field}"))
+}
+
+test "candidates are ranked by firm energy and then by spill days, and ties share a rank" {
+  with_server(() => {
+    ann = sign_up("ann")
+    pine = found_utility(ann, "Pine PUD")
+    (lake, pond) = (add_reservoir(ann, pine, "Lake"), add_reservoir(ann, pine, "Pond"))
+    _ = await_result(ann, submit_flat(ann, pond, "elsewhere", 100))
+
+    // This gives the same firm energy as "half", but holds water back at first, so it spills more.
+    targets = List.filled(5, 1_000) + List.filled(360, 500)
+    late = json.object().put("name", "late").put("targets", targets).finish()
+    _ = await_result(ann, "{lake}/backtests/{ann.post("{lake}/backtests", late).text_at("id")}")
+    for (name, target) in [("full", 1_000), ("half", 500), ("low", 100), ("twin", 500)] {
+      _ = await_result(ann, submit_flat(ann, lake, name, target))
+    }
+
+    first = ann.get("{lake}/ranking?limit=2")
+    expect column(first, "name") == ["low", "half"] and column(first, "rank") == ["1", "2"]
+    rest = ann.get("{lake}/ranking?from={first.text_at("next")}")
+    expect column(rest, "name") == ["twin", "late", "full"]
+    expect column(rest, "rank") == ["2", "4", "5"]
+    expect column(rest, "firm_energy_kwh") == ["1250.00", "1250.00", "0.00"]
+    expect column(rest, "spill_days") == ["315", "340", "356"]
+
+    expect column(ann.get("{lake}/backtests"), "name") == ["twin", "low", "half", "full", "late"]
+    expect ann.get("{pine}/reservoirs/none/ranking").status() == 404
   })
 }

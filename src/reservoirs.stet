@@ -1,6 +1,5 @@
 // The routes for a utility's reservoirs. A reservoir can't be edited, so that all of its backtests
 // can be compared.
-import error
 import json { Json }
 import time { Date }
 import server/http { Created, Reply, Request, Response, SignedIn }
@@ -131,8 +130,9 @@ fn show(caller: SignedIn<Text>, request: Request, utility: Str, reservoir: Str) 
 
 fn delete(caller: SignedIn<Text>, request: Request, utility: Str, reservoir: Str) -> Response {
   database.write(request, caller, (state, tx) => {
-    access.writer_for(state, tx, utility).require_admin()
-    if not state.reservoirs.has((utility, reservoir)) { fail error.not_found() }
+    viewer = access.writer_for(state, tx, utility)
+    viewer.require_admin()
+    viewer.require_reservoir(state, reservoir)
     state.reservoirs.remove((utility, reservoir))
     _ = state.backtests.remove_range(:under((utility, reservoir)))
     _ = state.outcomes.remove_range(:under((utility, reservoir)))

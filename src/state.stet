@@ -48,6 +48,21 @@ pub data Backtest {
 
 pub type BacktestKey = (Text, Text, Text)  // the utility, the reservoir and the backtest
 
+// Within a reservoir, the most firm energy comes first, and then the fewest spill days.
+pub type Standing = (Text, Text, Int, Int)
+
+pub fn standing(key: BacktestKey, outcome: Outcome) -> Standing {
+  (key.0, key.1, -outcome.firm_energy.units, outcome.spill_days)
+}
+
+pub data OutcomeIndexes { standing: store.Index<Standing> }
+
+pub OutcomeIndexes is store.Indexes<BacktestKey, Private<Outcome>> {
+  fn add_keys(edit self, key: BacktestKey, stored: Private<Outcome>) {
+    @standing.add(standing(key, stored.read_for_index(@standing)))
+  }
+}
+
 // Every row is private to its utility, whose id begins the row's key.
 pub type State {
   pub utilities: store.Table<Text, Private<Utility>, store.InMemory, UtilityIndexes> =
@@ -56,7 +71,8 @@ pub type State {
     store.Table(),
   pub reservoirs: store.Table<ReservoirKey, Private<Reservoir>> = store.Table(),
   pub backtests: store.Table<BacktestKey, Private<Backtest>> = store.Table(),
-  pub outcomes: store.Table<BacktestKey, Private<Outcome>> = store.Table(),
+  pub outcomes: store.Table<BacktestKey, Private<Outcome>, store.InMemory, OutcomeIndexes> =
+    store.Table(),
 }
 
 pub State is store.Tables
