@@ -16,6 +16,7 @@ import ./backtests
 import ./replays
 import ./reservoirs
 import ./state { database }
+import ./traces
 import ./utilities
 
 // A utility's rows can only be opened for one of its people, or to replay its curve. That takes
@@ -32,6 +33,7 @@ fn add_routes(edit router: http.Router<Text>) {
   utilities.add_routes(edit router)
   reservoirs.add_routes(edit router)
   backtests.add_routes(edit router)
+  traces.add_routes(edit router)
   replays.run_in_background(edit router)
   router.health("/healthz", () => true)
 }

@@ -16,6 +16,8 @@ pub data Site {
   record: InflowRecord,
 } where dam.holds(initial_storage)
 
+pub fn Site.energy_of(self, release: Int) -> Kwh { @kwh_per_acre_foot * release }
+
 // Whether the day at this position keeps every rule, and takes up where the one before left off.
 spec fn is_right(site: Site, curve: Curve, days: [Day], at: Int) -> Bool {
   day = days[at]
@@ -73,7 +75,7 @@ pub fn summarize(site: Site, days: [Day]) -> Outcome {
 
   yearly_energy = List<Kwh>.filled_by(site.record.year_count(), year => {
     in_year = days[site.record.year_start(year)..site.record.year_start(year + 1)]
-    site.kwh_per_acre_foot * in_year.sum(day => day.release)
+    site.energy_of(in_year.sum(day => day.release))
   })
 
   Outcome {

@@ -1,0 +1,71 @@
+// The route that downloads a backtest's daily trace. A trace isn't stored, since the curve and the
+// reservoir never change, and replaying them is quicker than sending the result.
+import csv
+import error
+import server/http { Request, Response, SignedIn }
+import server/sheets
+import server/verbs { Verbs }
+import ./access
+import ./simulation { Site }
+import ./state { database }
+import ./water { Day }
+
+pub fn add_routes(edit router: http.Router<Text>) {
+  router.read(
+    "GET /utilities/:utility/reservoirs/:reservoir/backtests/:backtest/trace.csv",
+    download,
+  )
+}
+
+fn download(
+  caller: SignedIn<Text>,
+  request: Request,
+  utility: Str,
+  reservoir: Str,
+  backtest: Str,
+) -> Response {
+  (site, curve, outcome) = database.read(request, state => {
+    viewer = access.viewer_for(state, caller, utility)
+    found = viewer.backtest(state, reservoir, backtest)
+    done = viewer.outcome(state, reservoir, backtest)
+      else fail error.conflict("the backtest hasn't been replayed yet", code: "not_done")
+    (viewer.reservoir(state, reservoir).site, found.curve, done)
+  })
+
+  sheet = request.compute(() => {
+    days = simulation.trace(site, curve)
+
+    // A release that changes the simulation has to replace the saved results too.
+    if simulation.summarize(site, days) != outcome { panic("a trace adds up to its saved result") }
+    sheet_of(site, days)
+  })
+
+  sheets.download("trace-{backtest}.csv", sheet)
+}
+
+// Every cell is a date or a number, so none needs guarding from a spreadsheet.
+fn sheet_of(site: Site, days: [Day]) -> csv.Writer {
+  var sheet = csv.Writer.for_programs(',')
+  sheet.write_row([
+    "date", "starting_storage", "inflow", "release", "spill", "ending_storage", "target",
+    "energy_kwh",
+  ])
+  for at, day in days {
+    sheet.write_cell("{site.record.date_at(at)}")
+    for volume in [
+      day.starting_storage,
+      day.inflow,
+      day.release,
+      day.spill,
+      day.ending_storage,
+      day.target,
+    ] {
+      sheet.write_cell("{volume}")
+    }
+
+    sheet.write_cell("{site.energy_of(day.release)}")
+    sheet.end_row()
+  }
+
+  sheet
+}

@@ -1,0 +1,54 @@
+import tasks
+import server/scenarios { set_disk_fault }
+import ./clients { add_reservoir, await_result, found_utility, sign_up, submit_flat, with_server }
+
+with scenarios
+
+test "a trace has a row for each day of the record" {
+  with_server(() => {
+    ann = sign_up("ann")
+    lake = add_reservoir(ann, found_utility(ann, "Pine PUD"), "Pine Lake")
+    backtest = submit_flat(ann, lake, "Half full", 500)
+    _ = await_result(ann, backtest)
+
+    reply = ann.get("{backtest}/trace.csv")
+    expect reply.header("content-type") == "text/csv; charset=utf-8"
+    expect reply.header("content-disposition").starts_with("attachment")
+
+    lines = reply.body.lines()
+    expect lines.size == 1 + 731
+    expect lines[0] == "date,starting_storage,inflow,release,spill,ending_storage,target,energy_kwh"
+    expect lines[1] == "1963-01-01,500,60,50,0,510,500,125.00"
+    expect lines[50] == "1963-02-19,990,60,50,0,1000,500,125.00"
+    expect lines[51] == "1963-02-20,1000,60,50,10,1000,500,125.00"
+    expect lines[366] == "1964-01-01,1000,0,50,0,950,500,125.00"
+    expect lines[731] == "1964-12-31,500,0,0,0,500,500,0.00"
+  })
+}
+
+test "a backtest that's still queued has no trace, and no rank" {
+  with_server(() => {
+    ann = sign_up("ann")
+    lake = add_reservoir(ann, found_utility(ann, "Pine PUD"), "Pine Lake")
+    set_disk_fault(:slow(2s))  // The result takes this long to save.
+    backtest = submit_flat(ann, lake, "Half full", 500)
+
+    refused = ann.get("{backtest}/trace.csv")
+    expect refused.status() == 409 and refused.text_at("error") == "not_done"
+    expect ann.get("{lake}/ranking").int_at("items.size") == 0
+    expect ann.get("{lake}/backtests").text_at("items.0.status") == "queued"
+  })
+}
+
+// The access test knows a leak by a name, and a trace has none.
+test "an outsider can't download a trace, by its own path or through their utility's" {
+  with_server(() => {
+    (ann, bo) = (sign_up("ann"), sign_up("bo"))
+    (pine, oak) = (found_utility(ann, "Pine PUD"), found_utility(bo, "Oak PUD"))
+    backtest = submit_flat(ann, add_reservoir(ann, pine, "Pine Lake"), "Half full", 500)
+    _ = await_result(ann, backtest)
+
+    expect bo.get("{backtest}/trace.csv").status() == 404
+    expect bo.get("{backtest.replace(pine, oak)}/trace.csv").status() == 404
+  })
+}
