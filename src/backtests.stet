@@ -18,6 +18,7 @@ pub fn add_routes(edit router: http.Router<Text>) {
   router.read("GET /utilities/:utility/reservoirs/:reservoir/backtests/:backtest", show)
   router.read("GET /utilities/:utility/reservoirs/:reservoir/backtests", list)
   router.read("GET /utilities/:utility/reservoirs/:reservoir/ranking", ranking)
+  router.write("DELETE /utilities/:utility/reservoirs/:reservoir/backtests/:backtest", delete)
 }
 
 type Status = queued | done
@@ -146,5 +147,22 @@ fn ranking(
       summary = summary_of(key.2, viewer.backtest(state, reservoir, key.2), outcome)
       Ranked { rank: better.count() + 1, summary: format.Flat(summary) }
     }))
+  })
+}
+
+// If it's still queued, its job finds nothing to do.
+fn delete(
+  caller: SignedIn<Text>,
+  request: Request,
+  utility: Str,
+  reservoir: Str,
+  backtest: Str,
+) -> Response {
+  database.write(request, caller, (state, tx) => {
+    viewer = access.writer_for(state, tx, utility)
+    viewer.require_admin_or(viewer.backtest(state, reservoir, backtest).submitter)
+    state.backtests.remove((utility, reservoir, backtest))
+    state.outcomes.remove((utility, reservoir, backtest))
+    http.empty(204)
   })
 }

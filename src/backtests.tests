@@ -1,6 +1,7 @@
 import server/scenarios
 import ./clients {
-  add_reservoir, await_result, flat_curve, found_utility, sign_up, submit_flat, with_server,
+  add_person, add_reservoir, await_result, flat_curve, found_utility, sign_up, submit_flat,
+  with_server,
 }
 
 with scenarios
@@ -74,5 +75,26 @@ test "candidates are ranked by firm energy and then by spill days, and ties shar
 
     expect column(ann.get("{lake}/backtests"), "name") == ["twin", "low", "half", "full", "late"]
     expect ann.get("{pine}/reservoirs/none/ranking").status() == 404
+  })
+}
+
+test "a backtest is deleted by its submitter or an admin, and outlasts its submitter's place" {
+  with_server(() => {
+    ann = sign_up("ann")
+    pine = found_utility(ann, "Pine PUD")
+    lake = add_reservoir(ann, pine, "Pine Lake")
+    (bo, cy) = (add_person(ann, pine, "bo", "planner"), add_person(ann, pine, "cy", "planner"))
+    (first, second) = (submit_flat(bo, lake, "first", 100), submit_flat(bo, lake, "second", 500))
+    _ = await_result(cy, first)
+
+    expect cy.delete(first).status() == 403
+    expect bo.delete(first).status() == 204
+    expect bo.get(first).status() == 404
+
+    expect ann.delete("{pine}/people/bo").status() == 204
+    expect await_result(ann, second).text_at("submitted_by") == "bo"
+    expect column(ann.get("{lake}/ranking"), "rank") == ["1"]
+    expect bo.delete(second).status() == 404
+    expect ann.delete(second).status() == 204
   })
 }

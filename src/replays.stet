@@ -33,6 +33,7 @@ pub locked port Turns = work_queue.Queue<Replay, Outcome?>
 
 const worker_count = 2
 const max_people_at_once = 512
+const max_waiting_per_person = 10_000
 
 pub fn new_turns() -> work_queue.Queue<Replay, Outcome?> {
   // `Replays` never lets out more than this, so none is refused.
@@ -43,6 +44,12 @@ pub fn new_turns() -> work_queue.Queue<Replay, Outcome?> {
 pub fn add(edit tx: Tx, key: BacktestKey) {
   (utility, reservoir, backtest) = key
   submitter = copy tx.user_id
+
+  // A deleted backtest leaves its job behind, so the limit on backtests doesn't limit these.
+  if Replays {}.count_for(tx, submitter) >= max_waiting_per_person {
+    fail error.new(429, "too many of your curves are waiting", code: "too_many_queued")
+  }
+
   Replays {}.add(edit tx, submitter, Replay { utility, reservoir, backtest })
 }
 

@@ -1,6 +1,7 @@
 import tasks
+import server/saved_state
 import server/scenarios {
-  Reply, TestClient, becomes_true, kill, set_disk_fault, start, stored_rows, wait,
+  Reply, TestClient, becomes_true, checkpoint, kill, set_disk_fault, start, stored_rows, wait,
 }
 import ./clients {
   add_person, submit_flat, add_reservoir, await_result, flat_curve, found_utility, sign_up,
@@ -96,4 +97,28 @@ test "a utility with many people waiting doesn't hold up one with few" with Turn
 
   expect alone < 3s
   expect crowd.any(waited => waited >= 20s)
+}
+
+test "a person can have at most 10,000 replays waiting" {
+  var tx = saved_state.fake_tx("ann", Moment.epoch())
+  for i in 0..10_000 { add(edit tx, ("u", "r", "{i}")) }
+  expect add(edit tx, ("u", "r", "one more")) fails error.Error { status: 429, .. }
+}
+
+test "deleting a backtest or its reservoir during the replay leaves nothing behind" with scenarios {
+  with_server(() => {
+    ann = sign_up("ann")
+    lake = add_reservoir(ann, found_utility(ann, "Pine PUD"), "Pine Lake")
+    is_whole_reservoir = each(false, true)
+    since = checkpoint()
+    simulate(only: [], () => {
+      backtests = tasks.map_index(3, i => submit_flat(ann, lake, "{i}", 500))
+      doomed = if is_whole_reservoir { [lake] } else { backtests }
+      expect tasks.map(doomed, path => ann.delete(path).status()).all(status => status == 204)
+    })
+
+    wait(10s)
+    expect stored_rows("backtests").is_empty() and stored_rows("outcomes").is_empty()
+    expect not since.was_logged("replays")  // A job that fails is logged with its queue's name.
+  })
 }
