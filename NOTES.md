@@ -26,3 +26,23 @@
 5. Somebody else's sweep of hundreds of curves doesn't hold up my one run.
 6. A curve that was accepted gets its result, even after a crash, and that result never changes.
 7. Nobody outside my utility sees or changes its reservoirs, curves or results.
+
+## Other rules
+
+- A day's inflow can be released on the day that it arrives.
+- A curve with a target below the dead pool or above the flood-pool top is refused.
+- A curve of 365 targets uses 28 February's on the leap day. One of 366 skips its 60th in other years.
+- A record has 1 to 200 years. If it starts on 29 February, its common years start on the 28th.
+- A volume is at most 1,000,000,000 acre-feet. The energy rate is 0.01 to 10,000 kWh an acre-foot,
+  in hundredths.
+- A reservoir can't be edited. To correct or extend its record, add another and submit the curves again.
+- Backtests that tie on firm energy and spill days share a rank, and the earlier one is listed first.
+- A queued backtest's trace gets 409.
+- Each person's curves are replayed one at a time, so their own single run waits for their own
+  sweep. Among the people who are waiting, utilities take turns.
+- Anyone may sign up and found a utility. An admin adds an account by its name, without asking it.
+- A utility always keeps an admin, and can't be deleted. Nor can an account.
+- A backtest belongs to its utility, so it's finished and kept after its submitter has left.
+- An outsider gets 404 for everything under a utility.
+- A person may found 20 utilities, and a utility may have 500 people, 100 reservoirs and 10,000
+  backtests. Past those a request gets 409. A person with 10,000 replays waiting gets 429.

@@ -1,3 +1,92 @@
 # Rule curve backtests
 
-An HTTP service that replays a hydropower planner's rule curves against decades of daily inflow.
+An HTTP service for hydropower planners. A planner submits a rule curve, which is a target storage
+for each day of the year. A background job replays it against the reservoir's daily inflow record,
+and reports its firm energy and spill days. Results are kept, so that planners can rank their
+candidates and download each one's daily trace.
+
+## Running it
+
+    stet build
+    tmp/main
+
+It listens on 127.0.0.1:8080, and keeps its data in data/. `HOST`, `PORT` and `DATA` change those.
+
+This example needs curl and python3. Volumes are whole acre-feet, and `turbine_capacity` is per day.
+
+```sh
+api=http://127.0.0.1:8080
+field() { python3 -c "import json, sys; print(json.load(sys.stdin)['$1'])"; }
+token=$(curl -s $api/join --json '{"name": "ann", "password": "a long password"}' | field token)
+call() { curl -s -H "Authorization: Bearer $token" "$@"; }
+
+utility=$api/utilities/$(call $api/utilities --json '{"name": "Pine PUD"}' | field id)
+
+# A wet year, and then a dry leap year.
+lake=$utility/reservoirs/$(call $utility/reservoirs --json '{
+  "name": "Pine Lake", "dead_pool": 100, "flood_pool_top": 1000, "turbine_capacity": 50,
+  "kwh_per_acre_foot": 2.5, "initial_storage": 500, "first_day": "1963-01-01",
+  "inflows": '"$(python3 -c 'print([60] * 365 + [0] * 366)')"'}' | field id)
+
+backtest=$lake/backtests/$(call $lake/backtests --json '{
+  "name": "Half full", "targets": '"$(python3 -c 'print([500] * 365)')"'}' | field id)
+
+sleep 1
+call $lake/ranking  # "firm_energy_kwh":1250.00,"spill_days":315
+call $backtest/trace.csv -o trace.csv
+```
+
+## Routes
+
+`U` stands for `/utilities/:utility`, and `R` for `U/reservoirs/:reservoir`. Only a utility's people
+can use the routes under it.
+
+| Route | What it does |
+|-|-|
+| `POST /join`, `POST /login` | Take a `name` and a `password`, and return a `token` |
+| `POST /logout` | Ends the session |
+| `POST /utilities` | Founds a utility with this `name`, with you as its admin |
+| `GET /utilities` | Lists the utilities that you're in |
+| `GET U/people` | Lists its people |
+| `PUT U/people/:name` | Gives an account the `role` of `admin` or `planner`. For admins |
+| `DELETE U/people/:name` | Removes someone. For admins, or to leave |
+| `POST U/reservoirs` | Stores a reservoir and its inflow record, as above |
+| `GET U/reservoirs`, `GET R` | Show reservoirs, without their inflows |
+| `DELETE R` | Deletes a reservoir and all of its backtests. For admins |
+| `POST R/backtests` | Takes a `name` and 365 or 366 `targets` from 1 January, and answers 202 |
+| `GET R/backtests` | Lists backtests, newest first. Each has a `status` of `queued` or `done` |
+| `GET R/ranking` | Lists those that are done, by most firm energy and then fewest spill days |
+| `GET R/backtests/:id` | Shows one, with its targets and each year's energy |
+| `GET R/backtests/:id/trace.csv` | Downloads each day's storage, inflow, release, spill, target and energy |
+| `DELETE R/backtests/:id` | Deletes one. For admins and its submitter |
+| `GET /healthz` | Says that the server is up |
+
+A list is `{"items": […], "next": …}`. Pass `next` as `?from=` for the following page, and up to 200
+as `?limit=`. An `Idempotency-Key` header makes it safe to send a reservoir or a curve again.
+NOTES.md has the limits, and what was decided where the spec is silent.
+
+## What's proved, and what's only tested
+
+**Proved,** for every replay that finishes:
+
+- Each day balances, and starts with what the day before ended with. So does the whole record.
+- Spill is just what would be above the flood-pool top with the turbines at full capacity, and they
+  are at full capacity whenever there is any.
+- Storage stays from the dead pool to the flood-pool top.
+- Release never exceeds capacity. A day ends above its target only with the turbines at full
+  capacity, and below it only with them off.
+- A year's energy is its release times the reservoir's rate. Firm energy is the lowest of those, and
+  spill days are the days with any spill. Which target a date gets, and on which days the years
+  divide, are only tested.
+
+It's also proved that a utility's rows are only opened for one of its people, or for the job that
+replays its curve. That trusts sign-in and the store, leaves out keys and indexes, and doesn't follow
+what's been read.
+
+**Checked on every change or download:** only a utility's people change its data, reservoirs and
+curves are never edited, a result never changes, and a trace adds up to its saved result.
+
+**Only tested:** that a sweep doesn't hold up someone else's run, that an accepted curve gets its
+result through crashes and disk faults, the ranking, what each role may do, and the requests,
+replies and CSV around the simulation. The simulation is also compared with a slow model, and
+test/largest.stet runs a 200-year record through the built server.
