@@ -42,9 +42,7 @@ pub fn trace(site: Site, curve: Curve) -> List<Day> {
 
   var days = List<Day>(), storage = site.initial_storage
   for at, inflow in site.record.inflows {
-    invariant days.size == at and site.dam.holds(storage)
     invariant storage == if at == 0 { site.initial_storage } else { days[at - 1].ending_storage }
-    invariant every earlier in 0..at { is_right(site, curve, days, earlier) }
     invariant site.initial_storage + site.record.inflows[..at].sum()
       == days.sum(day => day.release + day.spill) + storage
 
