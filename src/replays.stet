@@ -14,7 +14,8 @@ import server/private_rows { Private }
 import server/saved_state { Tx }
 import server/work_queue
 import ./access
-import ./simulation { Outcome }
+import ./curve { Curve }
+import ./simulation { Outcome, Site }
 import ./state { BacktestKey, database, State }
 
 pub data Replay { utility: Text, reservoir: Text, backtest: Text }
@@ -78,9 +79,25 @@ fn take_turn(replay: Replay) -> Outcome? {
 // Returns none if the backtest has been deleted.
 fn run(replay: Replay) -> Outcome? {
   (site, curve) = try access.replay_inputs(database.state(), replay.key())
-  cores.compute(() => simulation.summarize(site, simulation.trace(site, curve)))
-    else fail error.new(503, "the replay was canceled")
+  :done(outcome) = Simulator.replay(site, curve) else fail error.new(503, "the replay was canceled")
+  outcome
 }
+
+// Computing takes no simulated time, so the tests of fairness provide a slower one.
+pub port Simulator {
+  replay(site: Site, curve: Curve) within forever -> done(Outcome) | stopped
+}
+
+pub data HelperThread {}
+
+pub HelperThread is Simulator {
+  fn replay(self, site: Site, curve: Curve) -> Simulator.replay {
+    outcome = cores.compute(() => simulation.summarize(site, simulation.trace(site, curve)))
+    :done(outcome else return :stopped)
+  }
+}
+
+default Simulator = HelperThread {}
 
 fn save(edit state: State, edit _tx: Tx, replay: Replay, outcome: Outcome?) {
   // The backtest may also have been deleted while it ran.

@@ -1,12 +1,13 @@
 import tasks
 import server/saved_state
 import server/scenarios {
-  Reply, TestClient, becomes_true, checkpoint, kill, set_disk_fault, start, stored_rows, wait,
+  Reply, TestClient, becomes_true, checkpoint, day, kill, set_disk_fault, start, stored_rows, wait,
 }
 import ./clients {
   add_person, submit_flat, add_reservoir, await_result, flat_curve, found_utility, sign_up,
   with_server,
 }
+import ./samples { date }
 
 fn submit_with_key(planner: TestClient, lake: Str, i: Int) -> Reply {
   planner.with_header("idempotency-key", "key-{i}").post("{lake}/backtests", flat_curve("{i}", 500))
@@ -69,6 +70,68 @@ test "a consultant's sweep doesn't delay a planner's run, even after a restart" 
     set_disk_fault(:ok)
     wait(10s)
     expect stored_rows("outcomes").size == 202
+  })
+}
+
+// Takes ten seconds over each replay. Until the scene's fifth day, it then fails if the curve
+// begins with `unlucky_target`.
+data SlowSimulator {}
+
+const unlucky_target = 313
+
+SlowSimulator is Simulator {
+  fn replay(self, site: Site, curve: Curve) -> Simulator.replay {
+    _ = tasks.sleep(10s)
+    is_early = Clock.now() < date("2027-03-05").start_of_day() + 12h
+    if is_early and curve.targets[0] == unlucky_target { return :stopped }
+    Simulator.replay(site, curve)
+  }
+}
+
+fn count_done(planner: TestClient, lake: Str) -> Int {
+  planner.get("{lake}/ranking").int_at("items.size")
+}
+
+test "the server gives a utility its turn, however many of another's people are waiting"
+    with scenarios, Simulator = SlowSimulator {} {
+  with_server(() => {
+    (ann, bo) = (sign_up("ann"), sign_up("bo"))
+    (pine, oak) = (found_utility(ann, "Pine PUD"), found_utility(bo, "Oak PUD"))
+    (pine_lake, oak_lake) = (add_reservoir(ann, pine, "Pine"), add_reservoir(bo, oak, "Oak"))
+    crowd = List.filled_by(8, i => add_person(ann, pine, "planner{i}", "planner"))
+    for planner in crowd { _ = submit_flat(planner, pine_lake, "one of many", 500) }
+    _ = submit_flat(bo, oak_lake, "alone", 500)
+
+    if each(false, true) {
+      kill()
+      start([])
+    }
+
+    // Two workers finish four replays in two rounds. Oak's is one of them, though it came ninth.
+    wait(25s)
+    expect (count_done(ann, pine_lake), count_done(bo, oak_lake)) == (3, 1)
+    wait(30s)
+    expect count_done(ann, pine_lake) == 8
+  })
+}
+
+test "a replay that keeps failing lets its submitter's others through, and is never given up"
+    with scenarios, Simulator = SlowSimulator {} {
+  with_server(() => {
+    ann = sign_up("ann")
+    lake = add_reservoir(ann, found_utility(ann, "Pine PUD"), "Pine Lake")
+    _ = submit_flat(ann, lake, "unlucky", unlucky_target)
+    for i in 0..3 { _ = submit_flat(ann, lake, "{i}", 500) }
+
+    // It gets no more than every other turn.
+    wait(65s)
+    expect count_done(ann, lake) == 3
+
+    // By default, a job is given up after three days.
+    wait(day * 4)
+    expect count_done(ann, lake) == 3
+    wait(4h)
+    expect becomes_true(15m, () => count_done(ann, lake) == 4)  // Tries are ten minutes apart.
   })
 }
 
