@@ -1,5 +1,6 @@
 // A rule curve: the storage that a planner wants at the end of each day of the year.
 import time { Date }
+import ./calendar { days_before, days_in }
 import ./water { AcreFeet, Dam }
 
 // The targets run from 1 January. With 366, the 60th is for 29 February.
@@ -10,9 +11,17 @@ pub data Curve { targets: Targets }
 // Whether every target is from the dead pool to the flood-pool top.
 pub fn Curve.fits(self, dam: Dam) -> Bool { @targets.all(target => dam.holds(target)) }
 
+// The targets are for the days of the curve's own year, in order, whatever the date's year is.
+spec fn Curve.position_of(self, date: Date) -> Int {
+  has_leap_day = @targets.size == 366
+  days_before(date.month, has_leap_day) + min(date.day, days_in(date.month, has_leap_day)) - 1
+}
+
 // A date has the same target in every year. A curve of 365 holds 28 February's for the leap day.
 pub fn Curve.target_on(self, date: Date) -> AcreFeet {
+  claim never panics
   claim @targets.has(result)
+  claim result == @targets[@position_of(date)]
 
   same_day = if @targets.size == 366 {
     Date { ..date, year: leap_year }

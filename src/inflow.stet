@@ -1,5 +1,8 @@
 // A reservoir's record of daily inflow, and how it divides into years.
+part proofs/inflow
+
 import time { Date }
+import ./calendar { is_anniversary, is_day_after }
 import ./water { AcreFeet }
 
 pub const max_years = 200
@@ -9,7 +12,21 @@ pub const max_years = 200
 pub data InflowRecord { first_day: Date, inflows: List<AcreFeet> }
   where is_whole_years(first_day, inflows.size)
 
+// Whether the day after the last is this anniversary of the first, and from the 1st to the 200th.
+spec fn spans_years(first_day: Date, day_count: Size, years: Int) -> Bool {
+  1 <= years <= 200
+    and first_day.plus_days(day_count) is some(end)
+    and is_anniversary(end, first_day, years)
+}
+
 pub fn is_whole_years(first_day: Date, day_count: Size) -> Bool {
+  claim if result { spans_years(first_day, day_count, day_count / 365) }
+  claim every years: Int {
+    if spans_years(first_day, day_count, years) { result }
+  } by {
+    span_in_days(first_day, day_count, years)
+  }
+
   year_count = day_count / 365  // There are too few leap days to add up to a year.
   if not (1 <= year_count <= max_years) { return false }
   end = first_day.plus_months(12 * year_count) else return false
@@ -22,6 +39,11 @@ pub fn InflowRecord.year_count(self) -> Int { @inflows.size / 365 }
 // starts at the record's size.
 pub fn InflowRecord.year_start(self, year: Int) -> Int {
   require 0 <= year <= @year_count()
+  claim never panics
+  claim 0 <= result <= @inflows.size
+  claim if year < @year_count() {
+    result < @inflows.size and is_anniversary(@date_at(result), @first_day, year)
+  }
 
   // So the years leave out none of the record's days.
   claim if year == 0 { result == 0 }
@@ -34,6 +56,20 @@ pub fn InflowRecord.year_start(self, year: Int) -> Int {
 // Returns the date of the inflow at this position.
 pub fn InflowRecord.date_at(self, position: Int) -> Date {
   require 0 <= position < @inflows.size
+  claim never panics
 
   @first_day.plus_days(position) else panic("a record ends on a date")
+}
+
+// The inflows are for one day after another, from the first.
+pub proof fn dates_are_consecutive(record: InflowRecord, position: Int) {
+  require 0 < position < record.inflows.size
+  claim record.date_at(0) == record.first_day
+  claim is_day_after(record.date_at(position), record.date_at(position - 1))
+}
+
+// No year is short, so none can pass for the worst by having fewer days.
+pub proof fn years_are_whole(record: InflowRecord, year: Int) {
+  require 0 <= year < record.year_count()
+  claim 365 <= record.year_start(year + 1) - record.year_start(year) <= 366
 }

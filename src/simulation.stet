@@ -33,6 +33,8 @@ spec fn is_right(site: Site, curve: Curve, days: [Day], at: Int) -> Bool {
 // Returns one day for each inflow in the record.
 pub fn trace(site: Site, curve: Curve) -> List<Day> {
   require curve.fits(site.dam)
+  claim never panics
+  claim terminates
   claim result.size == site.record.inflows.size
   claim every at in 0..result.size { is_right(site, curve, result, at) }
 
@@ -58,6 +60,8 @@ pub data Outcome { firm_energy: Kwh, spill_days: Size, yearly_energy: List<Kwh> 
 
 pub fn summarize(site: Site, days: [Day]) -> Outcome {
   require days.size == site.record.inflows.size
+  claim never panics
+  claim terminates
   claim result.spill_days == days.count(day => day.spill > 0)
   claim result.yearly_energy.size == site.record.year_count()
   claim every year, energy in result.yearly_energy {
