@@ -1,5 +1,7 @@
 import random
 import time { Date }
+import ./curve { Targets }
+import ./model
 import ./samples { date }
 
 fn flat(target: AcreFeet) -> Curve { Curve { targets: List<AcreFeet>.filled(365, target) } }
@@ -37,57 +39,31 @@ test "the largest numbers don't overflow" {
   expect summarize(site, trace(site, flat(0))).firm_energy == 3_660_000_000_000_000
 }
 
-// A slow model from the spec's words, which shares no code with the simulation. It keeps its own
-// calendar, and lets the water out an acre-foot at a time.
-fn model(site: Site, targets: [AcreFeet]) -> Outcome {
-  Date { year: first_year, month: first_month, day: first_day } = site.record.first_day
-  var year: Int = first_year, month: Int = first_month, day: Int = first_day
-  var storage: Int = site.initial_storage, spill_days = 0, yearly_energy = List<Kwh>()
-  for inflow in site.record.inflows {
-    if month == first_month and day == first_day { yearly_energy.push(0) }
-    february = if targets.size == 366 { 29 } else { 28 }
-    curve_months = [31, february, 31, 30, 31, 30, 31, 31, 30, 31, 30, 31]
-    target = targets[curve_months[..month - 1].sum() + min(day, curve_months[month - 1]) - 1]
+fn expect_same_as_model(site: Site, targets: Targets) {
+  (days, expected) = (trace(site, Curve { targets }), model.replay(site, targets))
+  expect days.size == expected.days.size
+  for at, day in days { expect (site.record.date_at(at), day) == expected.days[at] }
 
-    storage += inflow
-    for _ in 0..site.dam.turbine_capacity {
-      if storage <= target { break }
-      storage -= 1
-      yearly_energy[yearly_energy.size - 1] += site.kwh_per_acre_foot
-    }
-
-    if storage > site.dam.flood_pool_top {
-      storage = site.dam.flood_pool_top
-      spill_days += 1
-    }
-
-    is_leap = year % 4 == 0 and (year % 100 != 0 or year % 400 == 0)
-    day += 1
-    if day > (if month != 2 { curve_months[month - 1] } else if is_leap { 29 } else { 28 }) {
-      (day, month) = (1, month + 1)
-    }
-
-    if month > 12 { (month, year) = (1, year + 1) }
+  expect summarize(site, days) == expected.outcome
+  for year, first_day in expected.year_starts {
+    expect site.record.date_at(site.record.year_start(year)) == first_day
   }
-
-  Outcome { firm_energy: yearly_energy.sorted()[0], spill_days, yearly_energy }
 }
 
-test "a replay agrees with the slow model" (seed: u64) {
+test "a replay agrees with the slow model on every day" (seed: u64) {
   var rng = random.new(seed)
-  first_day = Date { year: 1896 + rng.below(110), month: 1 + rng.below(12), day: 1 + rng.below(28) }
-  end = Date { ..first_day, year: first_day.year + 1 + rng.below(5) }
-  (dead_pool, depth, wettest) = (rng.below(50), 1 + rng.below(200), 1 + rng.below(40))
-  site = Site {
-    dam: Dam { dead_pool, flood_pool_top: dead_pool + depth - 1, turbine_capacity: rng.below(30) },
-    kwh_per_acre_foot: Kwh.units(1 + rng.below(50_000)),
-    initial_storage: dead_pool + rng.below(depth),
-    record: InflowRecord {
-      first_day,
-      inflows: List<AcreFeet>.filled_by(time.days_between(first_day, end), _ => rng.below(wettest)),
-    },
-  }
+  (year, month) = (1896 + rng.below(110), 1 + rng.below(12))
+  first_day = Date { year, month, day: 1 + rng.below(time.days_in_month(year, month)) }
+  (site, targets) = model.draw(edit rng, first_day, 1 + rng.below(5), 365 + rng.below(2))
+  expect_same_as_model(site, targets)
+}
 
-  targets = List<AcreFeet>.filled_by(365 + rng.below(2), _ => dead_pool + rng.below(depth))
-  expect summarize(site, trace(site, Curve { targets })) == model(site, targets)
+// Five years from 1896 reach 1900, which isn't a leap year, and from 1996 reach 2000, which is.
+test "a replay agrees with the slow model from the end of any month" {
+  (year, month, curve_size) = (each(1896, 1996, 1999), each(1..=12), each(365, 366))
+  var rng = random.new(1)
+  for day in 28..=time.days_in_month(year, month) {
+    (site, targets) = model.draw(edit rng, Date { year, month, day }, 5, curve_size)
+    expect_same_as_model(site, targets)
+  }
 }

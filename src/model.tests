@@ -1,0 +1,80 @@
+// A slow model from the spec's words, which shares no code with the simulation. It keeps its own
+// calendar, and lets the water out an acre-foot at a time.
+import random
+import time { Date }
+import ./curve { Targets }
+import ./inflow { InflowRecord }
+import ./simulation { Kwh, Outcome, Site }
+import ./water { AcreFeet, Dam, Day }
+
+pub data Expected { days: List<(Date, Day)>, year_starts: List<Date>, outcome: Outcome }
+
+pub fn replay(site: Site, targets: [AcreFeet]) -> Expected {
+  var date = site.record.first_day, storage: Int = site.initial_storage, spill_days = 0
+  var days = List<(Date, Day)>(), year_starts = List<Date>(), yearly_energy = List<Kwh>()
+  for inflow in site.record.inflows {
+    if starts_year(date, site.record.first_day) {
+      year_starts.push(date)
+      yearly_energy.push(0)
+    }
+
+    months = month_lengths(targets.size == 366)
+    target = targets[months[..date.month - 1].sum() + min(date.day, months[date.month - 1]) - 1]
+
+    starting_storage = storage
+    var release = 0, spill = 0
+    storage += inflow
+    while storage > target and release < site.dam.turbine_capacity {
+      (storage, release) = (storage - 1, release + 1)
+      yearly_energy[yearly_energy.size - 1] += site.kwh_per_acre_foot
+    }
+
+    while storage > site.dam.flood_pool_top { (storage, spill) = (storage - 1, spill + 1) }
+    if spill > 0 { spill_days += 1 }
+
+    day = Day { starting_storage, inflow, target, release, spill, ending_storage: storage }
+    days.push((date, day))
+    date = day_after(date)
+  }
+
+  outcome = Outcome { firm_energy: yearly_energy.sorted()[0], spill_days, yearly_energy }
+  Expected { days, year_starts, outcome }
+}
+
+fn month_lengths(has_leap_day: Bool) -> [Int; 12] {
+  [31, if has_leap_day { 29 } else { 28 }, 31, 30, 31, 30, 31, 31, 30, 31, 30, 31]
+}
+
+fn last_day_of_month(date: Date) -> Int {
+  is_leap = date.year % 4 == 0 and (date.year % 100 != 0 or date.year % 400 == 0)
+  month_lengths(is_leap)[date.month - 1]
+}
+
+fn day_after(date: Date) -> Date {
+  if date.day < last_day_of_month(date) { return Date { ..date, day: date.day + 1 } }
+  if date.month < 12 { return Date { year: date.year, month: date.month + 1, day: 1 } }
+  Date { year: date.year + 1, month: 1, day: 1 }
+}
+
+fn starts_year(date: Date, first_day: Date) -> Bool {
+  date.month == first_day.month and date.day == min(first_day.day, last_day_of_month(date))
+}
+
+// Draws a small reservoir with this many years of inflow, and a curve that fits it.
+pub fn draw(edit rng: random.Rng, first_day: Date, years: Int, curve_size: Size) -> (Site, Targets) {
+  (dead_pool, depth, wettest) = (rng.below(50), 1 + rng.below(200), 1 + rng.below(40))
+  var inflows = List<AcreFeet>(), date = first_day
+  while not (starts_year(date, first_day) and date.year == first_day.year + years) {
+    inflows.push(rng.below(wettest))
+    date = day_after(date)
+  }
+
+  site = Site {
+    dam: Dam { dead_pool, flood_pool_top: dead_pool + depth - 1, turbine_capacity: rng.below(30) },
+    kwh_per_acre_foot: Kwh.units(1 + rng.below(50_000)),
+    initial_storage: dead_pool + rng.below(depth),
+    record: InflowRecord { first_day, inflows },
+  }
+
+  (site, List<AcreFeet>.filled_by(curve_size, _ => dead_pool + rng.below(depth)))
+}
