@@ -52,7 +52,10 @@ fn last_day_of_month(date: Date) -> Int {
 
 fn day_after(date: Date) -> Date {
   if date.day < last_day_of_month(date) { return Date { ..date, day: date.day + 1 } }
-  if date.month < 12 { return Date { year: date.year, month: date.month + 1, day: 1 } }
+  if date.month < 12 {
+    return Date { year: date.year, month: date.month + 1, day: 1 }
+  }
+
   Date { year: date.year + 1, month: 1, day: 1 }
 }
 
@@ -61,7 +64,12 @@ fn starts_year(date: Date, first_day: Date) -> Bool {
 }
 
 // Draws a small reservoir with this many years of inflow, and a curve that fits it.
-pub fn draw(edit rng: random.Rng, first_day: Date, years: Int, curve_size: Size) -> (Site, Targets) {
+pub fn draw(
+  edit rng: random.Rng,
+  first_day: Date,
+  years: Int,
+  curve_size: Size,
+) -> (Site, Targets) {
   (dead_pool, depth, wettest) = (rng.below(50), 1 + rng.below(200), 1 + rng.below(40))
   var inflows = List<AcreFeet>(), date = first_day
   while not (starts_year(date, first_day) and date.year == first_day.year + years) {
