@@ -4,6 +4,7 @@ import server/saved_state { Tx }
 import server/store
 import ./curve { Curve }
 import ./simulation { Outcome, Site }
+import ./valid
 
 pub type Name = Text
   where not it.is_blank() and it.char_count() <= 120, "must have 1 to 120 characters"
@@ -98,6 +99,11 @@ pub State is saved_state.Stored {
     guard_people(before, after, edit tx)
     guard_reservoirs(before, after, edit tx)
     guard_backtests(before, after, edit tx)
+
+    // Only the tests that break a rule on purpose skip this.
+    if not tx.skips_proof {
+      proved require if valid.curves_fit(before) { valid.curves_fit(after) }
+    }
   }
 }
 
