@@ -7,6 +7,7 @@ import server/saved_state { Tx }
 import ./curve { Curve }
 import ./simulation { Outcome, Site }
 import ./state { Backtest, BacktestKey, Reservoir, Role, State }
+import ./valid
 
 // One of a utility's people. The fields are private, so that a handler can't make one up.
 pub check Viewer { reader: Reader, member: Text, role: Role }
@@ -73,11 +74,15 @@ pub fn Viewer.require_admin_or(self, member: Str) {
 // What a job needs to replay a backtest, or none if that has been deleted. This asks for no caller,
 // so package.stet lets only src/replays use it.
 pub fn replay_inputs(state: State, key: BacktestKey) -> (Site, Curve)? {
+  claim (result is none) == (state.backtests.row(key) is none)
+  claim if valid.curves_fit(state) and result is some((site, curve)) { curve.fits(site.dam) }
+
   (utility, reservoir, _) = key
   reader = private_rows.read_as(utility)
   backtest = try state.backtests.get(key)
-  stored = state.reservoirs.get((utility, reservoir)) else panic("a backtest has its reservoir")
-  (open_row(reader, stored).site, open_row(reader, backtest).curve)
+  site = state.reservoirs.read((utility, reservoir), stored => copy open_row(reader, stored).site)
+    else panic("a backtest has its reservoir")
+  (site, open_row(reader, backtest).curve)
 }
 
 fn open_row<T>(reader: Reader, stored: Private<T>) -> read T {

@@ -15,7 +15,7 @@ import server/saved_state { Tx }
 import server/work_queue
 import ./access
 import ./curve { Curve }
-import ./simulation { Outcome, Site }
+import ./simulation { Replayed, Site }
 import ./state { BacktestKey, database, State }
 
 pub data Replay { utility: Text, reservoir: Text, backtest: Text }
@@ -30,13 +30,13 @@ Replays is jobs.Queue {
   Value = Replay
 }
 
-pub locked port Turns = work_queue.Queue<Replay, Outcome?>
+pub locked port Turns = work_queue.Queue<Replay, Replayed?>
 
 const worker_count = 2
 const max_people_at_once = 512
 const max_waiting_per_person = 10_000
 
-pub fn new_turns() -> work_queue.Queue<Replay, Outcome?> {
+pub fn new_turns() -> work_queue.Queue<Replay, Replayed?> {
   // `Replays` never lets out more than this, so none is refused.
   work_queue.new(max_people_at_once, reserve: 0)
 }
@@ -69,7 +69,7 @@ pub fn run_in_background(edit router: http.Router<Text>) {
 }
 
 // Waits for a worker to run the replay, in its utility's turn.
-fn take_turn(replay: Replay) -> Outcome? {
+fn take_turn(replay: Replay) -> Replayed? {
   // A saved job has no request to say whose it is. Tenants are numbered from 1.
   digest = sha256.sha256(replay.utility)
   runtime.set_tenant(1 + Int(digest.be32(0) else panic("a digest has 32 bytes")))
@@ -77,31 +77,44 @@ fn take_turn(replay: Replay) -> Outcome? {
 }
 
 // Returns none if the backtest has been deleted.
-fn run(replay: Replay) -> Outcome? {
+fn run(replay: Replay) -> Replayed? {
   (site, curve) = try access.replay_inputs(database.state(), replay.key())
-  :done(outcome) = Simulator.replay(site, curve) else fail error.new(503, "the replay was canceled")
-  outcome
+  :done(replayed) =
+    Simulator.replay(Frozen.of(site), curve) else fail error.new(503, "the replay was canceled")
+  replayed
 }
 
 // Computing takes no simulated time, so the tests of fairness provide a slower one.
 pub port Simulator {
-  replay(site: Site, curve: Curve) within forever -> done(Outcome) | stopped
+  replay(site: Frozen<Site>, curve: Curve) within forever -> done(Replayed) | stopped
 }
 
 pub data HelperThread {}
 
 pub HelperThread is Simulator {
-  fn replay(self, site: Site, curve: Curve) -> Simulator.replay {
-    outcome = cores.compute(() => simulation.summarize(site, simulation.trace(site, curve)))
-    :done(outcome else return :stopped)
+  fn replay(self, site: Frozen<Site>, curve: Curve) -> Simulator.replay {
+    :done(cores.compute(() => simulation.replay(site, curve)) else return :stopped)
   }
 }
 
 default Simulator = HelperThread {}
 
-fn save(edit state: State, edit _tx: Tx, replay: Replay, outcome: Outcome?) {
-  // The backtest may also have been deleted while it ran.
-  if outcome is some(found) and state.backtests.has(replay.key()) {
-    state.outcomes.insert(replay.key(), Private(replay.utility, found))
+fn save(edit state: State, edit _tx: Tx, replay: Replay, answer: Replayed?) {
+  claim if succeeds and answer is not none and state.backtests.row(replay.key()) is not none {
+    state.outcomes.row(replay.key()) is not none
   }
+
+  // The backtest may also have been deleted while it ran.
+  replayed = answer else return
+  (site, curve) = access.replay_inputs(state, replay.key()) else return
+
+  // The replay read its rows before this change began, and a proof can't see back that far.
+  if site != replayed.site.value or curve != replayed.curve {
+    panic("a replay's inputs never change")
+  }
+
+  prove identical(site, replayed.site.value)
+  prove identical(curve, replayed.curve)
+  prove replayed.outcome == simulation.summarize(site, simulation.trace(site, curve))
+  state.outcomes.insert(replay.key(), Private(replay.utility, replayed.outcome))
 }

@@ -80,7 +80,7 @@ data SlowSimulator {}
 const unlucky_target = 313
 
 SlowSimulator is Simulator {
-  fn replay(self, site: Site, curve: Curve) -> Simulator.replay {
+  fn replay(self, site: Frozen<Site>, curve: Curve) -> Simulator.replay {
     _ = tasks.sleep(10s)
     is_early = Clock.now() < date("2027-03-05").start_of_day() + 12h
     if is_early and curve.targets[0] == unlucky_target { return :stopped }
@@ -141,7 +141,7 @@ fn wait_for_turn(utility: Str) -> Duration {
   Clock.monotonic() - began
 }
 
-fn take_a_second(_replay: Replay) -> Outcome? {
+fn take_a_second(_replay: Replay) -> Replayed? {
   _ = tasks.sleep(1s)
   none
 }

@@ -103,6 +103,7 @@ pub State is saved_state.Stored {
     // Only the tests that break a rule on purpose skip this.
     if not tx.skips_proof {
       proved require if valid.curves_fit(before) { valid.curves_fit(after) }
+      proved require if valid.results_are_replays(before) { valid.results_are_replays(after) }
     }
   }
 }
