@@ -36,17 +36,24 @@ fn outcome(spill_days: Size) -> Private<Outcome> {
   Private("pine", Outcome { firm_energy: 0, spill_days, yearly_energy: [0] })
 }
 
-// Returns whether the rules let `user_id` make this edit to a utility where Ann is the admin and Bo
-// is a planner. A job's `user_id` is "".
-fn is_allowed(user_id: Str, make_edit: fn(edit State)) -> Bool {
-  var before = State {}
-  before.utilities.put("pine", Private("pine", Utility { name: "Pine PUD", founder: "ann" }))
-  before.people.put(("pine", "ann"), person(:admin))
-  before.people.put(("pine", "bo"), person(:planner))
-  before.reservoirs.put(lake, reservoir("Lake"))
-  for key in [done, queued] { before.backtests.put(key, backtest("Curve")) }
-  before.outcomes.put(done, outcome(0))
+// A utility where Ann is the admin and Bo is a planner.
+fn pine_state() -> State {
+  var state = State {}
+  state.utilities.put("pine", Private("pine", Utility { name: "Pine PUD", founder: "ann" }))
+  state.people.put(("pine", "ann"), person(:admin))
+  state.people.put(("pine", "bo"), person(:planner))
+  state.reservoirs.put(lake, reservoir("Lake"))
+  for key in [done, queued] { state.backtests.put(key, backtest("Curve")) }
+  state.outcomes.put(done, outcome(0))
+  state
+}
 
+fn is_allowed(user_id: Str, make_edit: fn(edit State)) -> Bool {
+  is_allowed_from(pine_state(), user_id, make_edit)
+}
+
+// Returns whether the rules let `user_id` make this edit. A job's `user_id` is "".
+fn is_allowed_from(before: State, user_id: Str, make_edit: fn(edit State)) -> Bool {
   var after = copy before, tx = saved_state.fake_tx(user_id, Moment.epoch())
   make_edit(edit after)
   saved_state.run_rules(before, after, edit tx)
@@ -123,4 +130,21 @@ test "a utility has at most 500 people, 100 reservoirs and 10,000 backtests" {
   ]
 
   expect verdicts.all(verdict => verdict == (extra == 0))
+}
+
+test "a full utility uses up none of another's room" {
+  (pond, curve, full) = (reservoir("Pond"), backtest("Curve"), each("ash", "yew"))
+  var before = pine_state()
+  for i in 0..500 { before.people.put((full, "{i}"), person(:admin)) }
+  for i in 0..100 { before.reservoirs.put((full, "{i}"), pond) }
+  for i in 0..10_000 { before.backtests.put((full, "0", "{i}"), curve) }
+
+  expect is_allowed_from(before, "ann", state => {
+    state.people.put(("pine", "cy"), person(:planner))
+    state.reservoirs.put(("pine", "pond"), pond)
+    state.backtests.put(("pine", "lake", "new"), curve)
+  })
+
+  // Nor do its admins stand in for the other's.
+  expect not is_allowed_from(before, "ann", state => state.people.remove(("pine", "ann")))
 }
