@@ -11,7 +11,7 @@ import ./fields
 import ./paging { Page, Wanted }
 import ./replays
 import ./simulation { Kwh, Outcome }
-import ./state { Backtest, database, Name, standing }
+import ./state { Backtest, database, Name, standing, State }
 
 pub fn add_routes(edit router: http.Router<Text>) {
   router.write("POST /utilities/:utility/reservoirs/:reservoir/backtests", submit)
@@ -21,9 +21,9 @@ pub fn add_routes(edit router: http.Router<Text>) {
   router.write("DELETE /utilities/:utility/reservoirs/:reservoir/backtests/:backtest", delete)
 }
 
-type Status = queued | done
+pub type Status = queued | done
 
-data Summary is Json {
+pub data Summary is Json {
   id: Text,
   name: Text,
   submitted_by: Text,
@@ -76,8 +76,8 @@ fn submit(
   })
 }
 
-data Year { first_day: Date, energy_kwh: Kwh }
-data Details is Json { summary: format.Flat<Summary>, years: List<Year>?, targets: Targets }
+pub data Year { first_day: Date, energy_kwh: Kwh }
+pub data Details is Json { summary: format.Flat<Summary>, years: List<Year>?, targets: Targets }
 
 fn show(
   caller: SignedIn<Text>,
@@ -86,24 +86,32 @@ fn show(
   reservoir: Str,
   backtest: Str,
 ) -> Details {
-  database.read(request, state => {
-    viewer = access.viewer_for(state, caller, utility)
-    found = viewer.backtest(state, reservoir, backtest)
-    outcome = viewer.outcome(state, reservoir, backtest)
-    record = viewer.reservoir(state, reservoir).site.record
-    years = outcome.map(done => List.filled_by(done.yearly_energy.size, year => {
-      Year {
-        first_day: record.date_at(record.year_start(year)),
-        energy_kwh: done.yearly_energy[year],
-      }
-    }))
+  database.read(request, state => shown(state, caller, utility, reservoir, backtest))
+}
 
-    Details {
-      summary: format.Flat(summary_of(backtest, found, outcome)),
-      years,
-      targets: found.curve.targets,
+pub fn shown(
+  state: State,
+  caller: SignedIn<Text>,
+  utility: Str,
+  reservoir: Str,
+  backtest: Str,
+) -> Details {
+  viewer = access.viewer_for(state, caller, utility)
+  found = viewer.backtest(state, reservoir, backtest)
+  outcome = viewer.outcome(state, reservoir, backtest)
+  record = viewer.reservoir(state, reservoir).site.record
+  years = outcome.map(done => List.filled_by(done.yearly_energy.size, year => {
+    Year {
+      first_day: record.date_at(record.year_start(year)),
+      energy_kwh: done.yearly_energy[year],
     }
-  })
+  }))
+
+  Details {
+    summary: format.Flat(summary_of(backtest, found, outcome)),
+    years,
+    targets: found.curve.targets,
+  }
 }
 
 // Lists a reservoir's backtests, with the newest first.

@@ -13,6 +13,7 @@ import server/saved_state
 import ./access
 import ./accounts
 import ./backtests
+import ./privacy
 import ./replays
 import ./reservoirs
 import ./state { database }

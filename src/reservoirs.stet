@@ -10,7 +10,7 @@ import ./fields
 import ./inflow { InflowRecord }
 import ./paging { Page, Wanted }
 import ./simulation { KwhPerAcreFoot, Site }
-import ./state { database, Name, Reservoir }
+import ./state { database, Name, Reservoir, State }
 import ./water { AcreFeet, Dam }
 
 pub fn add_routes(edit router: http.Router<Text>) {
@@ -65,7 +65,7 @@ fn NewReservoir.checked(self) -> Reservoir {
   Reservoir { name: @name, site }
 }
 
-data ReservoirView is Json {
+pub data ReservoirView is Json {
   id: Text,
   name: Text,
   dead_pool: Int,
@@ -122,10 +122,12 @@ fn list(
 }
 
 fn show(caller: SignedIn<Text>, request: Request, utility: Str, reservoir: Str) -> ReservoirView {
-  database.read(request, state => {
-    viewer = access.viewer_for(state, caller, utility)
-    view_of(reservoir, viewer.reservoir(state, reservoir))
-  })
+  database.read(request, state => shown(state, caller, utility, reservoir))
+}
+
+pub fn shown(state: State, caller: SignedIn<Text>, utility: Str, reservoir: Str) -> ReservoirView {
+  viewer = access.viewer_for(state, caller, utility)
+  view_of(reservoir, viewer.reservoir(state, reservoir))
 }
 
 fn delete(caller: SignedIn<Text>, request: Request, utility: Str, reservoir: Str) -> Response {

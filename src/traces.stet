@@ -6,8 +6,9 @@ import server/http { Request, Response, SignedIn }
 import server/sheets
 import server/verbs { Verbs }
 import ./access
-import ./simulation { Site }
-import ./state { database }
+import ./curve { Curve }
+import ./simulation { Outcome, Site }
+import ./state { database, State }
 import ./water { Day }
 
 pub fn add_routes(edit router: http.Router<Text>) {
@@ -24,13 +25,8 @@ fn download(
   reservoir: Str,
   backtest: Str,
 ) -> Response {
-  (site, curve, outcome) = database.read(request, state => {
-    viewer = access.viewer_for(state, caller, utility)
-    found = viewer.backtest(state, reservoir, backtest)
-    done = viewer.outcome(state, reservoir, backtest)
-      else fail error.conflict("the backtest hasn't been replayed yet", code: "not_done")
-    (viewer.reservoir(state, reservoir).site, found.curve, done)
-  })
+  (site, curve, outcome) =
+    database.read(request, state => inputs(state, caller, utility, reservoir, backtest))
 
   sheet = request.compute(() => {
     days = simulation.trace(site, curve)
@@ -41,6 +37,21 @@ fn download(
   })
 
   sheets.download("trace-{backtest}.csv", sheet)
+}
+
+// All that a trace is made from.
+pub fn inputs(
+  state: State,
+  caller: SignedIn<Text>,
+  utility: Str,
+  reservoir: Str,
+  backtest: Str,
+) -> (Site, Curve, Outcome) {
+  viewer = access.viewer_for(state, caller, utility)
+  found = viewer.backtest(state, reservoir, backtest)
+  done = viewer.outcome(state, reservoir, backtest)
+    else fail error.conflict("the backtest hasn't been replayed yet", code: "not_done")
+  (viewer.reservoir(state, reservoir).site, found.curve, done)
 }
 
 // Every cell is a date or a number, so none needs guarding from a spreadsheet.
