@@ -127,7 +127,8 @@ fn guard_people(before: State, after: State, edit tx: Tx) {
     is_founding_or_leaving or before.is_admin(utility, tx.user_id)
   })
 
-  tx.guard_rule("only an admin gives out roles or removes others", by_admin)
+  kept_by_admin = tx.keeps_rule("only an admin gives out roles or removes others", by_admin)
+  proved require kept_by_admin
 
   has_admin = after.people.all_changes(before.people, ((utility, _), _, _) => {
     after.people.count_by(it => it.admin_of, utility) >= 1
@@ -155,10 +156,11 @@ fn guard_reservoirs(before: State, after: State, edit tx: Tx) {
     }
   })
 
-  tx.guard_rule(
+  kept_is_allowed = tx.keeps_rule(
     "a reservoir is added by its utility, never edited, and removed by an admin",
     is_allowed,
   )
+  proved require kept_is_allowed
 
   has_room = after.reservoirs.all_changes(before.reservoirs, ((utility, _), _, _) => {
     after.reservoirs.count_under(utility) <= 100
@@ -176,17 +178,20 @@ fn guard_backtests(before: State, after: State, edit tx: Tx) {
     before.is_in(utility, tx.user_id) and (was is none or now is none)
   })
 
-  tx.guard_rule("a backtest is added or removed by its utility, and never edited", is_allowed)
+  kept_is_allowed =
+    tx.keeps_rule("a backtest is added or removed by its utility, and never edited", is_allowed)
+  proved require kept_is_allowed
 
   // A job has no caller.
   is_final = after.outcomes.all_changes(before.outcomes, (key, was, now) => {
     if now is none { not after.backtests.has(key) } else { was is none and tx.user_id == "" }
   })
 
-  tx.guard_rule(
+  kept_is_final = tx.keeps_rule(
     "only a job saves a result, which is kept unchanged as long as its backtest",
     is_final,
   )
+  proved require kept_is_final
 
   has_parents = after.reservoirs.all_changes(before.reservoirs, (key, _, now) => {
     now is not none or after.backtests.count_under(key) == 0
@@ -198,7 +203,9 @@ fn guard_backtests(before: State, after: State, edit tx: Tx) {
       before.outcomes,
       (key, _, now) => now is none or after.backtests.has(key),
     )
-  tx.guard_rule("a backtest has its reservoir, and a result has its backtest", has_parents)
+  kept_has_parents =
+    tx.keeps_rule("a backtest has its reservoir, and a result has its backtest", has_parents)
+  proved require kept_has_parents
 
   has_room = after.backtests.all_changes(before.backtests, ((utility, _, _), _, now) => {
     now is none or after.backtests.count_under(utility) <= 10_000
