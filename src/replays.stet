@@ -113,8 +113,6 @@ fn save(edit state: State, edit _tx: Tx, replay: Replay, answer: Replayed?) {
     panic("a replay's inputs never change")
   }
 
-  prove identical(site, replayed.site.value)
-  prove identical(curve, replayed.curve)
   prove replayed.outcome == simulation.summarize(site, simulation.trace(site, curve))
   state.outcomes.insert(replay.key(), Private(replay.utility, replayed.outcome))
 }

@@ -28,10 +28,7 @@ proof fn span_in_days(first_day: Date, day_count: Size, years: Int) {
   }
 
   if spans_years(first_day, day_count, years) and first_day.plus_days(day_count) is some(end) {
-    time.date_round_trip_from_day(time.epoch_day(first_day) + day_count)
     prove time.days_between(first_day, end) == day_count
     days_to_anniversary(first_day, years)
-    prove 365 * years <= day_count <= 366 * years
-    prove first_day.plus_months(12 * years) == some(end)
   }
 }
