@@ -72,4 +72,7 @@ pub proof fn dates_are_consecutive(record: InflowRecord, position: Int) {
 pub proof fn years_are_whole(record: InflowRecord, year: Int) {
   require 0 <= year < record.year_count()
   claim 365 <= record.year_start(year + 1) - record.year_start(year) <= 366
+
+  // Without this step, the proof takes a long search.
+  year_length(record.first_day, year)
 }

@@ -6,6 +6,11 @@ spec fn anniversary_number(first_day: Date, years: Int) -> Int {
   time.day_number(year, month, min(first_day.day, time.month_length(year, month)))
 }
 
+proof fn year_length(first_day: Date, year: Int) {
+  require 0 <= year < 200
+  claim 365 <= anniversary_number(first_day, year + 1) - anniversary_number(first_day, year) <= 366
+}
+
 proof fn days_to_anniversary(first_day: Date, years: Int) {
   require 0 <= years <= 200
   claim 365 * years
@@ -14,9 +19,7 @@ proof fn days_to_anniversary(first_day: Date, years: Int) {
 
   if years > 0 {
     days_to_anniversary(first_day, years - 1)
-    prove 365
-      <= anniversary_number(first_day, years) - anniversary_number(first_day, years - 1)
-      <= 366
+    year_length(first_day, years - 1)
   }
 }
 
