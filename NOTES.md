@@ -25,7 +25,10 @@
 4. Firm energy is the energy of the worst year, so it's never more than any year's.
 5. Somebody else's sweep of hundreds of curves doesn't hold up my one run.
 6. A curve that was accepted gets its result, even after a crash, and that result never changes.
-7. Nobody outside my utility sees or changes its reservoirs, curves or results.
+7. Nobody outside my utility sees or changes its reservoirs, curves or results, or learns of them
+   from a rank, a count, a page or a refusal.
+8. Every stored curve fits its dam, and every stored result is the replay of its own curve against
+   its own reservoir.
 
 ## Other rules
 
@@ -40,6 +43,8 @@
 - A queued backtest's trace gets 409.
 - Each person's curves are replayed one at a time, so their own single run waits for their own
   sweep. Among the people who are waiting, utilities take turns.
+- A replay that fails stays queued and is tried again for ever, up to ten minutes apart. Its
+  submitter's other curves are replayed between the tries.
 - Anyone may sign up and found a utility. An admin adds an account by its name, without asking it.
 - A utility always keeps an admin, and can't be deleted. Nor can an account.
 - A backtest belongs to its utility, so it's finished and kept after its submitter has left.

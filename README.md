@@ -67,7 +67,7 @@ NOTES.md has the limits, and what was decided where the spec is silent.
 
 ## What's proved, and what's only tested
 
-**Proved,** for every replay that finishes:
+**Proved of every replay:**
 
 - Each day balances, and starts with what the day before ended with. So does the whole record.
 - Spill is just what would be above the flood-pool top with the turbines at full capacity, and they
@@ -75,18 +75,47 @@ NOTES.md has the limits, and what was decided where the spec is silent.
 - Storage stays from the dead pool to the flood-pool top.
 - Release never exceeds capacity. A day ends above its target only with the turbines at full
   capacity, and below it only with them off.
+- The inflows are for one day after another from `first_day`, and each date gets the curve's target
+  for its month and day. A curve of 365 gives the leap day 28 February's.
+- Each year starts on an anniversary of `first_day`, and has 365 or 366 days. Together they cover
+  the record.
 - A year's energy is its release times the reservoir's rate. Firm energy is the lowest of those, and
-  spill days are the days with any spill. Which target a date gets, and on which days the years
-  divide, are only tested.
+  spill days are the days with any spill.
+- If the curve fits the dam, the replay ends without a panic. That leaves out running short of
+  memory or time.
 
-It's also proved that a utility's rows are only opened for one of its people, or for the job that
-replays its curve. That trusts sign-in and the store, leaves out keys and indexes, and doesn't follow
-what's been read.
+**Proved of the stored data,** for every route and job:
 
-**Checked on every change or download:** only a utility's people change its data, reservoirs and
-curves are never edited, a result never changes, and a trace adds up to its saved result.
+- Every curve has its reservoir, and fits that dam.
+- Every result is the replay of its own curve against its own reservoir, so its firm energy is that
+  of its worst year. This rests on a check at every save, that what was replayed is what's stored.
+- Only a utility's people add or remove its reservoirs and curves, and only its admins delete a
+  reservoir, give out roles or remove others.
+- Reservoirs and curves are never edited, and a result stays unchanged as long as its backtest.
 
-**Only tested:** that a sweep doesn't hold up someone else's run, that an accepted curve gets its
-result through crashes and disk faults, the ranking, what each role may do, and the requests,
-replies and CSV around the simulation. The simulation is also compared with a slow model, and
+The first two hold for a store that this release has kept since it was empty. Nothing goes back over
+older rows, but each download checks that its trace adds up to the saved result.
+
+**Proved of privacy:**
+
+- A utility's rows are only opened for one of its people, or for the job that replays its curve.
+- Nothing that a utility stores changes what an outsider is told about any one reservoir, backtest
+  or trace, or how they're refused. That proof stops before the JSON or CSV is written, and leaves
+  out the lists, the ranking and the writes.
+
+These proofs trust sign-in and the store. Neither they nor the tests cover how long a reply takes.
+An id tells when it was made, and so can show that others were made in the same millisecond.
+
+**Checked on every change:** who changes which rows, as above, that a utility keeps an admin, and the
+limits on utilities, people, reservoirs and backtests.
+
+**Only tested:**
+
+- A sweep doesn't hold up someone else's run, and utilities take turns however many people each has.
+- An accepted curve gets its result through crashes, disk faults and failed replays.
+- Another utility's data changes no rank, count, page or refusal, and uses up none of your limits.
+- The order of the ranking, and that only an admin or its submitter deletes a backtest.
+- The requests, replies and CSV around the simulation, including that valid requests are accepted.
+
+The simulation is also compared with a slow model on every day, both directly and through the server.
 test/largest.stet runs a 200-year record through the built server.
