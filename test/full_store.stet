@@ -1,8 +1,11 @@
-// Runs the built server with little memory, fills it, and starts it again under the same limit.
-// Whatever it accepted has to fit when it's read back.
+// Runs the built server with little memory, fills it until it refuses more, and starts it again
+// under the same limit. Whatever it accepted has to fit when it's read back.
+import error
 import exec
+import io
 import json { Json }
 import settings
+import tasks
 import time { Date }
 import web
 
@@ -14,7 +17,7 @@ fn start() -> exec.Child {
   program = settings.program("PROGRAM") else panic("PROGRAM isn't set")
   options = exec.Start {
     output: :pipe,
-    settings: [exec.EnvVar { name: "STET_MEMORY", value: "256M" }],
+    settings: [exec.EnvVar { name: "STET_MEMORY", value: "64M" }],
     overrides: exec.any_environment(),
   }
 
@@ -38,25 +41,64 @@ fn reservoir_body(years: Int) -> Text {
     .finish()
 }
 
-fn main() {
-  url = settings.url("URL") else panic("URL isn't set")
-  var api = web.Client { site: web.site(url) }, server = start()
-  token = api.post_json<Joined>("/join", `{"name":"ann","password":"a long password"}`).token
-  api.auth = web.bearer_from_secret(copy token, url)
+// What each utility stores.
+data Filling { years: Int, reservoirs: Int, curves_each: Int = 0 }
 
-  // These take about 150 MB.
-  var saved = List<Url>()
-  body = reservoir_body(180)
-  for _ in 0..3 {
-    utility = api.post_json<Saved>("/utilities", `{"name":"Pine PUD"}`).id
-    for _ in 0..80 {
-      id = api.post_json<Saved>("/utilities/{utility}/reservoirs", body).id
-      saved.push("/utilities/{utility}/reservoirs/{id}")
+// A list that grows by doubling has the most spare room just past a power of two, as 12, 45 and 180
+// years' days are.
+const fillings: List<Filling> = [
+  Filling { years: 12, reservoirs: 100 },
+  Filling { years: 45, reservoirs: 20 },
+  Filling { years: 60, reservoirs: 20 },
+  Filling { years: 180, reservoirs: 5 },
+  Filling { years: 200, reservoirs: 5 },
+  Filling { years: 130, reservoirs: 1, curves_each: 1_000 },
+]
+
+// Something that the server accepted, and a client who may read it.
+data Kept { api: web.Client, path: Url }
+
+fn fill_utility(url: Url, planner: Str, filling: Filling, edit kept: List<Kept>) {
+  var api = web.Client { site: web.site(url) }
+  login = json.object().put("name", planner).put("password", "a long password").finish()
+  api.auth = web.bearer_from_secret(api.post_json<Joined>("/join", login).token, url)
+  utility = api.post_json<Saved>("/utilities", `{"name":"Pine PUD"}`).id
+
+  lake = reservoir_body(filling.years)
+  curve = json.object().put("name", "Flat").put("targets", List.filled(366, 500)).finish()
+  for _ in 0..filling.reservoirs {
+    id = api.post_json<Saved>("/utilities/{utility}/reservoirs", lake).id
+    path: Url = "/utilities/{utility}/reservoirs/{id}"
+    kept.push(Kept { api: copy api, path: copy path })
+    tasks.each_index(filling.curves_each, max_tasks: 32, _ => {
+      _ = api.post_json<Saved>("{path}/backtests", curve)
+    })
+  }
+}
+
+fn fill_until_refused(url: Url, filling: Filling) -> List<Kept> {
+  var kept = List<Kept>()
+  for number in 0..100 {
+    fill_utility(url, "planner{number}", filling, edit kept) catch error.Error(e) {
+      if number < 3 { panic("the server refused more before it was full: {e}") }
+      return kept
     }
   }
 
-  _ = exec.stop(server, :kill, 0s)
-  server = start()
-  for path in saved { _ = api.get(path) }
-  _ = exec.stop(server, :kill, 0s)
+  panic("the server never filled up")
+}
+
+fn main() {
+  url = settings.url("URL") else panic("URL isn't set")
+  for filling in fillings {
+    Log.line("filling the store with {filling}")
+    var server = start()
+    kept = fill_until_refused(url, filling)
+    _ = exec.stop(server, :kill, 0s)
+
+    server = start()
+    for Kept { api, path } in kept { _ = api.get(path) }
+    _ = exec.stop(server, :kill, 0s)
+    io.remove_tree("data")
+  }
 }
