@@ -11,6 +11,8 @@ candidates and download each one's daily trace.
     tmp/main
 
 It listens on 127.0.0.1:8080, and keeps its data in data/. `HOST`, `PORT` and `DATA` change those.
+All of the data is also held in memory, at about 200 KB for a 60-year record and 2 KB for a backtest.
+Once three quarters of `STET_MEMORY`, or of the machine's memory, is in use, nobody can add more.
 
 This example needs curl and python3. Volumes are whole acre-feet, and `turbine_capacity` is per day.
 
@@ -113,6 +115,7 @@ limits on utilities, people, reservoirs and backtests.
 
 - A sweep doesn't hold up someone else's run, and utilities take turns however many people each has.
 - An accepted curve gets its result through crashes, disk faults and failed replays.
+- A server that's full starts again under the same memory limit.
 - Another utility's data changes no rank, count, page or refusal, and uses up none of your limits.
 - The order of the ranking, and that only an admin or its submitter deletes a backtest.
 - The requests, replies and CSV around the simulation, including that valid requests are accepted.

@@ -12,6 +12,21 @@ pub const max_years = 200
 pub data InflowRecord { first_day: Date, inflows: List<AcreFeet> }
   where is_whole_years(first_day, inflows.size)
 
+pub data SavedRecord { first_day: Date, inflows: List<AcreFeet> }
+
+// A list is read back with room for up to twice its items, and that counts toward the memory limit.
+// So this frees the spare room, or a store that fitted when it was written might not start again.
+pub InflowRecord is StandIn {
+  fn stand_in(self) -> SavedRecord { SavedRecord { first_day: @first_day, inflows: @inflows } }
+
+  fn from_stand_in(take saved: SavedRecord) -> InflowRecord? {
+    if not is_whole_years(saved.first_day, saved.inflows.size) { return none }
+    var inflows = take saved.inflows
+    inflows.shrink_to_fit()
+    InflowRecord { first_day: saved.first_day, inflows }
+  }
+}
+
 // Whether the day after the last is this anniversary of the first, and from the 1st to the 200th.
 spec fn spans_years(first_day: Date, day_count: Size, years: Int) -> Bool {
   1 <= years <= 200
