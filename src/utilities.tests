@@ -64,3 +64,14 @@ test "when both admins step down at once, one stays" {
     expect (anns, bos) is (204, 409) | (409, 200)
   })
 }
+
+test "a founder whose name is an email address can be demoted and removed" {
+  with_server(() => {
+    max = sign_up("max@pine.example")
+    pine = found_utility(max, "Pine PUD")
+    ann = add_person(max, pine, "ann", "admin")
+    expect ann.put("{pine}/people/max@pine.example", `{"role":"planner"}`).status() == 200
+    expect ann.delete("{pine}/people/max@pine.example").status() == 204
+    expect max.get("{pine}/reservoirs").status() == 404
+  })
+}
