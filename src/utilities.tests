@@ -1,5 +1,5 @@
 import tasks
-import server/scenarios { anonymous }
+import server/scenarios { anonymous, as_user }
 import ./clients { add_person, found_utility, sign_up, with_server }
 
 with scenarios
@@ -73,5 +73,31 @@ test "a founder whose name is an email address can be demoted and removed" {
     expect ann.put("{pine}/people/max@pine.example", `{"role":"planner"}`).status() == 200
     expect ann.delete("{pine}/people/max@pine.example").status() == 204
     expect max.get("{pine}/reservoirs").status() == 404
+  })
+}
+
+test "whatever their name, a person can be demoted, and can be removed or leave" {
+  set_time_limit(2m)
+  with_server(() => {
+    ann = sign_up("ann")
+    marks = " !\"#$%&'()*+,-./:;<=>?@[\\]^_`\{|}~éİß".char_list()
+    var accepted = 0
+    for at, name in marks.flat_map(mark => ["{mark}max", "max{mark}x", "max{mark}x@pine.example"]) {
+      login = json.object().put("name", name).put("password", "a long password").finish()
+      joined = anonymous().post("/join", login)
+      if joined.status() == 400 { continue }
+      accepted += 1
+
+      max = as_user("max{at}").with_login(joined)
+      pine = found_utility(max, "Pine PUD")
+      place = "{pine}/people/{name.percent_encode()}"
+      expect max.put("{pine}/people/ann", `{"role":"admin"}`).status() == 200
+      expect ann.put(place, `{"role":"planner"}`).status() == 200
+      expect max.delete("{pine}/people/ann").status() == 403
+      expect (if at % 2 == 0 { max } else { ann }).delete(place).status() == 204
+      expect max.get("{pine}/people").status() == 404
+    }
+
+    expect accepted >= 100
   })
 }
