@@ -14,6 +14,10 @@
   affects the first year's energy, and that year counts toward firm energy like any other.
 - **May an inflow be negative,** as net of evaporation? It's refused, since a day could then not
   both balance and stay above the dead pool.
+- **May an admin add an account that's named by an email address?** It's refused, since nothing
+  checks that the address is theirs, and an admin would take it for their colleague. Such an account
+  can only found its own utilities. The alternatives are to confirm addresses by mail, to accept
+  them unchecked, or to refuse them at sign-up.
 
 ## Rules that must always hold
 
@@ -46,6 +50,8 @@
 - A replay that fails stays queued and is tried again for ever, up to ten minutes apart. Its
   submitter's other curves are replayed between the tries.
 - Anyone may sign up and found a utility. An admin adds an account by its name, without asking it.
+- Adding an account whose name has an @ after its first character gets 409. One that founded the
+  utility can be demoted or removed like anyone else, and can't then be added back.
 - A utility always keeps an admin, and can't be deleted. Nor can an account.
 - A backtest belongs to its utility, so it's finished and kept after its submitter has left.
 - An outsider gets 404 for everything under a utility.

@@ -45,7 +45,7 @@ can use the routes under it.
 
 | Route | What it does |
 |-|-|
-| `POST /join`, `POST /login` | Take a `name` and a `password`, and return a `token` |
+| `POST /join`, `POST /login` | Take a `name` and a `password`, and return a `token`. Don't use an email address, or no admin can add you |
 | `POST /logout` | Ends the session |
 | `POST /utilities` | Founds a utility with this `name`, with you as its admin |
 | `GET /utilities` | Lists the utilities that you're in |

@@ -72,7 +72,16 @@ fn set_person(
 ) -> Response {
   database.write(request, caller, (state, tx) => {
     access.writer_for(state, tx, utility).require_admin()
-    member = error.found(tx.members.by_name(name))
+    member = error.found(tx.members.any_by_name(name))
+
+    // An admin could take an address for proof of who has the account, but anyone can type one.
+    if member.unconfirmed and not state.is_in(utility, member.id) {
+      fail error.conflict(
+        "email addresses aren't checked, so ask them to sign up with a name that has no @",
+        code: "unconfirmed_address",
+      )
+    }
+
     state.people.put((utility, member.id), Private(utility, Person {
       name: member.name,
       role: new.role,
@@ -86,7 +95,7 @@ fn set_person(
 fn remove_person(caller: SignedIn<Text>, request: Request, utility: Str, name: Str) -> Response {
   database.write(request, caller, (state, tx) => {
     viewer = access.writer_for(state, tx, utility)
-    member = error.found(tx.members.by_name(name))
+    member = error.found(tx.members.any_by_name(name))
     if not state.is_in(utility, member.id) { fail error.not_found() }
     viewer.require_admin_or(member.id)
     state.people.remove((utility, member.id))

@@ -101,3 +101,13 @@ test "whatever their name, a person can be demoted, and can be removed or leave"
     expect accepted >= 100
   })
 }
+
+test "an account that's named by an email address isn't let in, and the admin is told why" {
+  with_server(() => {
+    (ann, max) = (sign_up("ann"), sign_up("max@pine.example"))
+    pine = found_utility(ann, "Pine PUD")
+    refused = ann.put("{pine}/people/max@pine.example", `{"role":"planner"}`)
+    expect refused.status() == 409 and refused.text_at("error") == "unconfirmed_address"
+    expect max.get("{pine}/people").status() == 404
+  })
+}
