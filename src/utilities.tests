@@ -111,3 +111,15 @@ test "an account that's named by an email address isn't let in, and the admin is
     expect max.get("{pine}/people").status() == 404
   })
 }
+
+test "a stranger can't leave me stuck in a utility of theirs" {
+  with_server(() => {
+    (ann, eve) = (sign_up("ann"), sign_up("eve"))
+    fake = found_utility(eve, "Pine PUD")
+    expect eve.put("{fake}/people/ann", `{"role":"admin"}`).status() == 200
+    expect eve.delete("{fake}/people/eve").status() == 204
+
+    expect ann.delete("{fake}/people/ann").status() == 204
+    expect ann.get("/utilities").int_at("items.size") == 0
+  })
+}
