@@ -1,6 +1,6 @@
 import tasks
 import server/scenarios { anonymous, as_user }
-import ./clients { add_person, found_utility, sign_up, with_server }
+import ./clients { add_person, add_reservoir, found_utility, sign_up, with_server }
 
 with scenarios
 
@@ -121,5 +121,43 @@ test "a stranger can't leave me stuck in a utility of theirs" {
 
     expect ann.delete("{fake}/people/ann").status() == 204
     expect ann.get("/utilities").int_at("items.size") == 0
+  })
+}
+
+test "whatever a utility's founder does, I can get out, and I strand no person or reservoir" {
+  with_server(() => {
+    (ann, eve) = (sign_up("ann"), sign_up("eve"))
+    pine = found_utility(eve, "Pine PUD")
+    (anns_role, eves_role) =
+      each(("planner", "admin"), ("admin", "admin"), ("admin", "planner"), ("admin", "gone"))
+
+    var others = List<Text>()
+    if each(false, true) { others.push(add_reservoir(eve, pine, "Pine Lake")) }
+    if each(false, true) {
+      _ = add_person(eve, pine, "bo", "planner")
+      others.push("{pine}/people/bo")
+    }
+
+    expect eve.put("{pine}/people/ann", json.object().put("role", anns_role).finish()).status()
+      == 200
+    if eves_role == "gone" { expect eve.delete("{pine}/people/eve").status() == 204 }
+    if eves_role == "planner" {
+      expect eve.put("{pine}/people/eve", `{"role":"planner"}`).status() == 200
+      others.push("{pine}/people/eve")
+    }
+
+    // The last admin is refused while anything is left, and can remove all of that alone.
+    if eves_role != "admin" {
+      for path in others {
+        expect ann.delete("{pine}/people/ann").status() == 409
+        expect ann.delete(path).status() == 204
+      }
+
+      expect ann.put("{pine}/people/ann", `{"role":"planner"}`).status() == 409
+    }
+
+    expect ann.delete("{pine}/people/ann").status() == 204
+    expect ann.get("/utilities").int_at("items.size") == 0
+    expect ann.put("{pine}/people/ann", `{"role":"admin"}`).status() == 404
   })
 }
