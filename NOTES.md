@@ -52,7 +52,9 @@
 - Anyone may sign up and found a utility. An admin adds an account by its name, without asking it.
 - Adding an account whose name has an @ after its first character gets 409. One that founded the
   utility can be demoted or removed like anyone else, and can't then be added back.
-- A utility always keeps an admin, and can't be deleted. Nor can an account.
+- A utility keeps an admin for as long as it has any people or reservoirs. Once the last person has
+  left, nobody can enter it again, and it still counts among its founder's 20.
+- An account can't be deleted.
 - A backtest belongs to its utility, so it's finished and kept after its submitter has left.
 - An outsider gets 404 for everything under a utility.
 - A person may found 20 utilities, and a utility may have 500 people, 100 reservoirs and 10,000

@@ -51,7 +51,7 @@ can use the routes under it.
 | `GET /utilities` | Lists the utilities that you're in |
 | `GET U/people` | Lists its people |
 | `PUT U/people/:name` | Gives an account the `role` of `admin` or `planner`. For admins |
-| `DELETE U/people/:name` | Removes someone. For admins, or to leave |
+| `DELETE U/people/:name` | Removes someone. For admins, or to leave. The last admin first removes everyone else, and the reservoirs |
 | `POST U/reservoirs` | Stores a reservoir and its inflow record, as above |
 | `GET U/reservoirs`, `GET R` | Show reservoirs, without their inflows |
 | `DELETE R` | Deletes a reservoir and all of its backtests. For admins |
@@ -108,8 +108,8 @@ older rows, but each download checks that its trace adds up to the saved result.
 These proofs trust sign-in and the store. Neither they nor the tests cover how long a reply takes.
 An id tells when it was made, and so can show that others were made in the same millisecond.
 
-**Checked on every change:** who changes which rows, as above, that a utility keeps an admin, and the
-limits on utilities, people, reservoirs and backtests.
+**Checked on every change:** who changes which rows, as above, that a utility keeps an admin until
+it's empty, and the limits on utilities, people, reservoirs and backtests.
 
 **Only tested:**
 

@@ -130,11 +130,17 @@ fn guard_people(before: State, after: State, edit tx: Tx) {
   kept_by_admin = tx.keeps_rule("only an admin gives out roles or removes others", by_admin)
   proved require kept_by_admin
 
+  // Nobody is asked before they're made an admin, so even the last one needs a way out.
   has_admin = after.people.all_changes(before.people, ((utility, _), _, _) => {
-    after.people.count_by(it => it.admin_of, utility) >= 1
+    is_empty = after.people.count_under(utility) == 0 and after.reservoirs.count_under(utility) == 0
+    is_empty or after.people.count_by(it => it.admin_of, utility) >= 1
   })
 
-  tx.guard_rule("a utility keeps an admin", has_admin, message: "A utility needs an admin.")
+  tx.guard_rule(
+    "a utility keeps an admin until it's empty",
+    has_admin,
+    message: "A utility needs an admin for as long as it has any people or reservoirs.",
+  )
 
   has_room = after.people.all_changes(before.people, ((utility, _), _, _) => {
     after.people.count_under(utility) <= 500
