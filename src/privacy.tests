@@ -128,3 +128,19 @@ test "another utility's names and idempotency keys don't get in the way of mine"
     expect ids[0] != ids[1]
   })
 }
+
+test "a stranger who adds and removes me doesn't spoil my retry in my own utility" {
+  with_server(() => {
+    (ann, eve) = (sign_up("ann"), sign_up("eve"))
+    lake = add_reservoir(ann, found_utility(ann, "Pine PUD"), "Pine Lake")
+    retrying = ann.with_header("idempotency-key", "1")
+    first = retrying.post("{lake}/backtests", flat_curve("a", 500))
+
+    oak = found_utility(eve, "Oak PUD")
+    expect eve.put("{oak}/people/ann", `{"role":"planner"}`).status() == 200
+    expect eve.delete("{oak}/people/ann").status() == 204
+
+    again = retrying.post("{lake}/backtests", flat_curve("a", 500))
+    expect again.status() == 202 and again.body == first.body
+  })
+}
