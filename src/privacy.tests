@@ -144,3 +144,48 @@ test "a stranger who adds and removes me doesn't spoil my retry in my own utilit
     expect again.status() == 202 and again.body == first.body
   })
 }
+
+test "a repeated write depends on my place in its own utility, and in no other" {
+  with_server(() => {
+    (ann, bo) = (sign_up("ann"), sign_up("bo"))
+    (pine, oak) = (found_utility(ann, "Pine PUD"), found_utility(bo, "Oak PUD"))
+    cy = add_person(ann, pine, "cy", "admin")
+    (lake, pond) = (add_reservoir(ann, pine, "Lake"), add_reservoir(ann, pine, "Pond"))
+    writes: List<(Text, Text, Text)> = [
+      ("PUT", "{pine}/people/bo", `{"role":"planner"}`),
+      ("DELETE", "{pine}/people/bo", ""),
+      ("POST", "{pine}/reservoirs", sample_reservoir("Lake")),
+      ("DELETE", pond, ""),
+      ("POST", "{lake}/backtests", flat_curve("a", 500)),
+      ("DELETE", submit_flat(ann, lake, "b", 500), ""),
+    ]
+
+    // A new write under a utility needs a row above.
+    expect writes.size
+      == served_routes().count(((method, route)) => method != "GET" and route.contains(":utility"))
+
+    first = send_with_keys(cy, writes)
+    expect first.all(((status, _)) => status < 300)
+    for (method, body) in [
+      ("PUT", `{"role":"admin"}`),
+      ("PUT", `{"role":"planner"}`),
+      ("DELETE", ""),
+    ] {
+      expect bo.call(method, "{oak}/people/cy", body).status() < 300
+      expect send_with_keys(cy, writes) == first
+    }
+
+    expect ann.delete("{pine}/people/cy").status() == 204
+    expect send_with_keys(cy, writes) == send_with_keys(sign_up("eve"), writes)
+    expect send_with_keys(cy, writes).all(((status, _)) => status == 404)
+  })
+}
+
+// Sends each method, path and body under a key of its own, and returns each status and body.
+fn send_with_keys(client: TestClient, writes: [(Text, Text, Text)]) -> List<(Int, Text)> {
+  List.filled_by(writes.size, at => {
+    (method, path, body) = writes[at]
+    reply = client.with_header("idempotency-key", "{at}").call(method, path, body)
+    (Int(reply.status()), copy reply.body)
+  })
+}
