@@ -56,6 +56,7 @@
   left, nobody can enter it again, and it still counts among its founder's 20.
 - An account can't be deleted.
 - A backtest belongs to its utility, so it's finished and kept after its submitter has left.
-- An outsider gets 404 for everything under a utility.
+- An outsider gets 404 for every well-formed request under a utility, even a repeat of a write that
+  they made before they left. A malformed one gets 400, whether or not the utility exists.
 - A person may found 20 utilities, and a utility may have 500 people, 100 reservoirs and 10,000
   backtests. Past those a request gets 409. A person with 10,000 replays waiting gets 429.

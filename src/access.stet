@@ -6,7 +6,7 @@ import server/private_rows { Private, Reader }
 import server/saved_state { Tx }
 import ./curve { Curve }
 import ./simulation { Outcome, Site }
-import ./state { Backtest, BacktestKey, Reservoir, Role, State }
+import ./state { Backtest, BacktestKey, database, Reservoir, Role, State }
 import ./valid
 
 // One of a utility's people. The fields are private, so that a handler can't make one up.
@@ -23,6 +23,18 @@ pub fn writer_for(state: State, tx: Tx, utility: Str) -> Viewer {
   claim if succeeds { state.is_in(result.reader.owner, tx.user_id) }
 
   admit(state, utility, tx.user_id)
+}
+
+// Makes a route's change to a utility. A repeat of a request gets its first reply without running
+// `change`, so this also turns away someone who has left since.
+pub fn write(
+  request: http.Request,
+  caller: http.SignedIn<Text>,
+  utility: Str,
+  change: saved_state.Edit<State, http.Response>,
+) -> http.Response {
+  _ = viewer_for(database.state(), caller, utility)
+  database.write(request, caller, change)
 }
 
 // An outsider gets 404, as if there were no such utility.

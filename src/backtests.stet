@@ -54,7 +54,7 @@ fn submit(
   reservoir: Str,
   new: NewBacktest,
 ) -> Response {
-  database.write(request, caller, (state, tx) => {
+  access.write(request, caller, utility, (state, tx) => {
     viewer = access.writer_for(state, tx, utility)
     curve = Curve { targets: new.targets }
     dam = viewer.reservoir(state, reservoir).site.dam
@@ -166,7 +166,7 @@ fn delete(
   reservoir: Str,
   backtest: Str,
 ) -> Response {
-  database.write(request, caller, (state, tx) => {
+  access.write(request, caller, utility, (state, tx) => {
     viewer = access.writer_for(state, tx, utility)
     viewer.require_admin_or(viewer.backtest(state, reservoir, backtest).submitter)
     state.backtests.remove((utility, reservoir, backtest))

@@ -93,7 +93,7 @@ fn view_of(id: Str, reservoir: Reservoir) -> ReservoirView {
 }
 
 fn create(caller: SignedIn<Text>, request: Request, utility: Str, new: NewReservoir) -> Response {
-  database.write(request, caller, (state, tx) => {
+  access.write(request, caller, utility, (state, tx) => {
     _ = access.writer_for(state, tx, utility)
     (id, reservoir) = (tx.new_id(), new.checked())
     view = view_of(id, reservoir)
@@ -131,7 +131,7 @@ pub fn shown(state: State, caller: SignedIn<Text>, utility: Str, reservoir: Str)
 }
 
 fn delete(caller: SignedIn<Text>, request: Request, utility: Str, reservoir: Str) -> Response {
-  database.write(request, caller, (state, tx) => {
+  access.write(request, caller, utility, (state, tx) => {
     viewer = access.writer_for(state, tx, utility)
     viewer.require_admin()
     viewer.require_reservoir(state, reservoir)

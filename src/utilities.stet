@@ -70,7 +70,7 @@ fn set_person(
   name: Str,
   new: NewRole,
 ) -> Response {
-  database.write(request, caller, (state, tx) => {
+  access.write(request, caller, utility, (state, tx) => {
     access.writer_for(state, tx, utility).require_admin()
     member = error.found(tx.members.any_by_name(name))
 
@@ -93,13 +93,12 @@ fn set_person(
 
 // Nobody is asked before they're added, so anyone may remove themselves.
 fn remove_person(caller: SignedIn<Text>, request: Request, utility: Str, name: Str) -> Response {
-  database.write(request, caller, (state, tx) => {
+  access.write(request, caller, utility, (state, tx) => {
     viewer = access.writer_for(state, tx, utility)
     member = error.found(tx.members.any_by_name(name))
     if not state.is_in(utility, member.id) { fail error.not_found() }
     viewer.require_admin_or(member.id)
     state.people.remove((utility, member.id))
-    tx.withhold_stored_responses(member.id)
     http.empty(204)
   })
 }
