@@ -2,6 +2,16 @@
 
 ## Open questions about the spec
 
+- **Who may sign up?** Anyone who can reach the server. Within the limits below, one account can
+  store about 1.3 GB of records in seconds, and more accounts can store more. Once memory is full,
+  every utility's new curves are refused, and only the owner of those records can delete them.
+  Invitations, or an operator who approves and removes utilities, would close that. A smaller limit
+  for each account wouldn't.
+- **Should someone be asked before they're added to a utility?** They aren't, and utilities' names
+  needn't differ. So a stranger can put a second "Pine PUD" in a planner's list, and read whatever
+  they then upload to it by mistake. The alternative is an invitation that has to be accepted.
+- **How is a password changed or recovered?** There's no way. If one leaks, an admin has to remove
+  that account. If a utility's only admin forgets theirs, nobody can manage it again.
 - **How does water become energy?** The spec gives no head or efficiency. Each reservoir has one
   fixed rate, in kWh for each acre-foot through the turbines. So a fuller pool earns no more for the
   same water, and the ranking doesn't reward a curve for keeping the head high.
@@ -46,7 +56,7 @@
 - Backtests that tie on firm energy and spill days share a rank, and the earlier one is listed first.
 - A queued backtest's trace gets 409.
 - Each person's curves are replayed one at a time, so their own single run waits for their own
-  sweep. Among the people who are waiting, utilities take turns.
+  sweep, even one for another utility. Among the people who are waiting, utilities take turns.
 - A replay that fails stays queued and is tried again for ever, up to ten minutes apart. Its
   submitter's other curves are replayed between the tries.
 - Anyone may sign up and found a utility. An admin adds an account by its name, without asking it.
@@ -59,4 +69,5 @@
 - An outsider gets 404 for every well-formed request under a utility, even a repeat of a write that
   they made before they left. A malformed one gets 400, whether or not the utility exists.
 - A person may found 20 utilities, and a utility may have 500 people, 100 reservoirs and 10,000
-  backtests. Past those a request gets 409. A person with 10,000 replays waiting gets 429.
+  backtests. Past those a request gets 409. A person with 10,000 replays waiting, in all of their
+  utilities together, gets 429.

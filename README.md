@@ -101,6 +101,7 @@ older rows, but each download checks that its trace adds up to the saved result.
 **Proved of privacy:**
 
 - A utility's rows are only opened for one of its people, or for the job that replays its curve.
+  That leaves out the store's indexes, which hold each result's firm energy and spill days.
 - Nothing that a utility stores changes what an outsider is told about any one reservoir, backtest
   or trace, or how they're refused. That proof stops before the JSON or CSV is written, and leaves
   out the lists, the ranking and the writes.
@@ -115,7 +116,7 @@ it's empty, and the limits on utilities, people, reservoirs and backtests.
 
 - A sweep doesn't hold up someone else's run, and utilities take turns however many people each has.
 - An accepted curve gets its result through crashes, disk faults and failed replays.
-- A server that's full starts again under the same memory limit.
+- A server that's full starts again under the same memory limit, and a record reads back unchanged.
 - Another utility's data changes no rank, count, page or refusal, and uses up none of your limits.
 - The order of the ranking, and that only an admin or its submitter deletes a backtest.
 - The requests, replies and CSV around the simulation, including that valid requests are accepted.
