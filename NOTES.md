@@ -2,11 +2,6 @@
 
 ## Open questions about the spec
 
-- **Who may sign up?** Anyone who can reach the server. Within the limits below, one account can
-  store about 1.3 GB of records in seconds, and more accounts can store more. Once memory is full,
-  every utility's new curves are refused, and only the owner of those records can delete them.
-  Invitations, or an operator who approves and removes utilities, would close that. A smaller limit
-  for each account wouldn't.
 - **Should someone be asked before they're added to a utility?** They aren't, and utilities' names
   needn't differ. So a stranger can put a second "Pine PUD" in a planner's list, and read whatever
   they then upload to it by mistake. The alternative is an invitation that has to be accepted.
@@ -43,6 +38,8 @@
    from a rank, a count, a page or a refusal.
 8. Every stored curve fits its dam, and every stored result is the replay of its own curve against
    its own reservoir.
+9. On a server with a founding code, someone who has neither the code nor a place in a utility can
+   store nothing beyond their own account and sign-ins.
 
 ## Other rules
 
@@ -59,7 +56,10 @@
   sweep, even one for another utility. Among the people who are waiting, utilities take turns.
 - A replay that fails stays queued and is tried again for ever, up to ten minutes apart. Its
   submitter's other curves are replayed between the tries.
-- Anyone may sign up and found a utility. An admin adds an account by its name, without asking it.
+- An admin adds an account by its name, without asking it.
+- A founding's `code` is checked after its body is read, and before the limit of 20 or a repeat. So
+  a founding that's sent again after the code has changed gets 403, though its utility is kept.
+- A `code` that isn't text is a wrong one, and is ignored like any other if the server has none.
 - Adding an account whose name has an @ after its first character gets 409. One that founded the
   utility can be demoted or removed like anyone else, and can't then be added back.
 - A utility keeps an admin for as long as it has any people or reservoirs. Once the last person has

@@ -14,6 +14,12 @@ It listens on 127.0.0.1:8080, and keeps its data in data/. `HOST`, `PORT` and `D
 All of the data is also held in memory, at about 200 KB for a 60-year record and 2 KB for a backtest.
 Once three quarters of `STET_MEMORY`, or of the machine's memory, is in use, nobody can add more.
 
+**On a shared server, set `FOUNDING_CODE`** to a text of at least 16 characters that's hard to guess,
+and give it to your customers. Founding a utility then takes that code. Without it, any stranger can
+found one and fill the memory. A shorter code, even an empty one, stops the server at its start.
+Signing up stays open, someone whom an admin adds needs no code, and setting or changing it takes
+nothing from the utilities that exist. A customer, or anyone they add, can still fill the memory.
+
 This example needs curl and python3. Volumes are whole acre-feet, and `turbine_capacity` is per day.
 
 ```sh
@@ -47,7 +53,7 @@ can use the routes under it.
 |-|-|
 | `POST /join`, `POST /login` | Take a `name` and a `password`, and return a `token`. Don't use an email address, or no admin can add you |
 | `POST /logout` | Ends the session |
-| `POST /utilities` | Founds a utility with this `name`, with you as its admin |
+| `POST /utilities` | Founds a utility with this `name`, with you as its admin. If the server has a founding code, send it as `code`, or get 403 `bad_code` |
 | `GET /utilities` | Lists the utilities that you're in |
 | `GET U/people` | Lists its people |
 | `PUT U/people/:name` | Gives an account the `role` of `admin` or `planner`. For admins |

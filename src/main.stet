@@ -13,6 +13,7 @@ import server/saved_state
 import ./access
 import ./accounts
 import ./backtests
+import ./founding
 import ./privacy
 import ./replays
 import ./reservoirs
@@ -43,7 +44,8 @@ fn sign_in(request: http.SignInRequest) -> auth.SignIn<Text> {
   members.identify_caller(request, database.members())
 }
 
-// HOSTS lists the names that the server answers to, and DATA is the folder for its data.
+// HOSTS lists the names that the server answers to, DATA is the folder for its data, and
+// FOUNDING_CODE is what it takes to found a utility.
 fn main() {
   system.private_file_modes()  // so that this machine's other users can't read what it saves
   host = settings.host("HOST") else "127.0.0.1"
@@ -52,7 +54,10 @@ fn main() {
 
   // Check the settings first, since opening the data may upgrade it, and that can't be undone.
   http_config.validate(host)
-  with saved_state.Store = database.open(), replays.Turns = replays.new_turns() {
+  policy = founding.read_policy()
+  with saved_state.Store = database.open(),
+      replays.Turns = replays.new_turns(),
+      settings.Given = settings.give(policy) {
     cores.each(config.core_count(port), _ => {
       http.serve(
         host,

@@ -1,10 +1,13 @@
 // The routes for utilities and their people.
 import error
 import json { Json }
+import settings
 import server/http { Created, Reply, Request, Response, SignedIn }
 import server/private_rows { Private }
+import server/saved_state
 import server/verbs { Verbs }
 import ./access
+import ./founding
 import ./paging { Page, Wanted }
 import ./state { database, Name, Person, Role, Utility }
 
@@ -16,10 +19,16 @@ pub fn add_routes(edit router: http.Router<Text>) {
   router.write("DELETE /utilities/:utility/people/:name", remove_person)
 }
 
-data NewUtility is Json { name: Name }
+// `code` may be any JSON, since a server that has no founding code ignores it.
+data NewUtility is Json { name: Name, code: json.RawJson? }
+
 data UtilityView is Json { id: Text, name: Text, role: Role }
 
 fn found(caller: SignedIn<Text>, request: Request, new: NewUtility) -> Response {
+  claim before saved_state.Database.write(_, _, _, _) { founding.Policy.require_code returned _ }
+
+  code = json.try_decode<Text>(new.code?.text() else "null")
+  settings.Given<founding.Policy>.get().require_code(code)
   database.write(request, caller, (state, tx) => {
     id = tx.new_id()
     founder = tx.members.get(tx.user_id) else panic("a caller is a member")
