@@ -161,3 +161,19 @@ test "whatever a utility's founder does, I can get out, and I strand no person o
     expect ann.put("{pine}/people/ann", `{"role":"admin"}`).status() == 404
   })
 }
+
+test "a second utility of the same name shows who founded it" {
+  with_server(() => {
+    ann = sign_up("ann")
+    founded = ann.post("/utilities", `{"name":"Pine PUD"}`)
+    bo = add_person(ann, "/utilities/{founded.text_at("id")}", "bo", "admin")
+    second = found_utility(bo, "Pine PUD")
+    expect bo.put("{second}/people/ann", `{"role":"admin"}`).status() == 200
+    expect bo.delete("{second}/people/bo").status() == 204
+
+    listed = ann.get("/utilities")
+    expect listed.text_at("items.0.founded_by") == "ann"
+    expect listed.text_at("items.1.founded_by") == "bo"
+    expect founded.text_at("founded_by") == "ann"
+  })
+}
