@@ -1,5 +1,5 @@
 import tasks
-import server/scenarios { anonymous, as_user }
+import server/scenarios { TestClient, anonymous, as_user, start }
 import ./clients { add_person, add_reservoir, found_utility, sign_up, with_server }
 
 with scenarios
@@ -175,5 +175,47 @@ test "a second utility of the same name shows who founded it" {
     expect listed.text_at("items.0.founded_by") == "ann"
     expect listed.text_at("items.1.founded_by") == "bo"
     expect founded.text_at("founded_by") == "ann"
+  })
+}
+
+test "nothing that a founder does changes whose name everyone sees on their utility" {
+  with_server(() => {
+    (ann, cy) = (sign_up("ann"), sign_up("cy"))
+    pine = found_utility(ann, "Pine PUD")
+    expect ann.put("{pine}/people/cy", `{"role":"planner"}`).status() == 200
+
+    name = each("eve", "Ann2", "ann@pine.example")
+    eve = sign_up(name)
+    expect eve.post("/utilities", `{"name":"Pine PUD","founded_by":"ann"}`).status() == 400
+    founded = eve.post("/utilities", `{"name":"Pine PUD"}`)
+    expect founded.text_at("founded_by") == name
+
+    // The false one ends up with the same people as the real one, in the same roles.
+    fake = "/utilities/{founded.text_at("id")}"
+    place = "{fake}/people/{name}"
+    changes = [
+      eve.new_request("PUT", "{fake}/people/cy", `{"role":"planner"}`),
+      eve.new_request("PUT", "{fake}/people/ann", `{"role":"admin"}`),
+      eve.new_request("PUT", place, `{"role":"planner"}`),
+      (if each(false, true) { eve } else { ann }).new_request("DELETE", place, ""),
+    ]
+
+    for change in changes {
+      expect change.send().status() < 300
+      expect founders_listed(cy) == [(pine, "ann"), (fake, name)]
+    }
+
+    start([])
+    for person in [ann, cy] {
+      expect founders_listed(person) == [(pine, "ann"), (fake, name)]
+    }
+  })
+}
+
+// The path of each utility that someone is in, and who founded it.
+fn founders_listed(person: TestClient) -> List<(Text, Text)> {
+  listed = person.get("/utilities")
+  List.filled_by(listed.int_at("items.size"), at => {
+    ("/utilities/{listed.text_at("items.{at}.id")}", listed.text_at("items.{at}.founded_by"))
   })
 }
