@@ -2,9 +2,6 @@
 
 ## Open questions about the spec
 
-- **Should someone be asked before they're added to a utility?** They aren't, and utilities' names
-  needn't differ. So a stranger can put a second "Pine PUD" in a planner's list, and read whatever
-  they then upload to it by mistake. The alternative is an invitation that has to be accepted.
 - **How is a password changed or recovered?** There's no way. If one leaks, an admin has to remove
   that account. If a utility's only admin forgets theirs, nobody can manage it again.
 - **How does water become energy?** The spec gives no head or efficiency. Each reservoir has one
@@ -56,7 +53,6 @@
   sweep, even one for another utility. Among the people who are waiting, utilities take turns.
 - A replay that fails stays queued and is tried again for ever, up to ten minutes apart. Its
   submitter's other curves are replayed between the tries.
-- An admin adds an account by its name, without asking it.
 - A founding's `code` is checked after its body is read, and before the limit of 20 or a repeat. So
   a founding that's sent again after the code has changed gets 403, though its utility is kept.
 - A `code` that isn't text is a wrong one, and is ignored like any other if the server has none.

@@ -54,7 +54,7 @@ can use the routes under it.
 | `POST /join`, `POST /login` | Take a `name` and a `password`, and return a `token`. Don't use an email address, or no admin can add you |
 | `POST /logout` | Ends the session |
 | `POST /utilities` | Founds a utility with this `name`, with you as its admin. If the server has a founding code, send it as `code`, or get 403 `bad_code` |
-| `GET /utilities` | Lists the utilities that you're in |
+| `GET /utilities` | Lists the utilities that you're in. Each has `founded_by`, the name of the account that founded it, even if they've left |
 | `GET U/people` | Lists its people |
 | `PUT U/people/:name` | Gives an account the `role` of `admin` or `planner`. For admins |
 | `DELETE U/people/:name` | Removes someone. For admins, or to leave. The last admin first removes everyone else, and the reservoirs |
@@ -72,6 +72,10 @@ can use the routes under it.
 A list is `{"items": […], "next": …}`. Pass `next` as `?from=` for the following page, and up to 200
 as `?limit=`. An `Idempotency-Key` header makes it safe to send a reservoir or a curve again.
 NOTES.md has the limits, and what was decided where the spec is silent.
+
+**Check `founded_by` before you upload.** People are added without being asked, and utilities' names
+may repeat. So someone else can put a second "Pine PUD" in your list, and read what you send to it.
+Read the name closely, since anyone can sign up under one that looks like your colleague's.
 
 ## What's proved, and what's only tested
 

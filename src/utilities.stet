@@ -22,7 +22,7 @@ pub fn add_routes(edit router: http.Router<Text>) {
 // `code` may be any JSON, since a server that has no founding code ignores it.
 data NewUtility is Json { name: Name, code: json.RawJson? }
 
-data UtilityView is Json { id: Text, name: Text, role: Role }
+data UtilityView is Json { id: Text, name: Text, role: Role, founded_by: Text }
 
 fn found(caller: SignedIn<Text>, request: Request, new: NewUtility) -> Response {
   claim before saved_state.Database.write(_, _, _, _) { founding.Policy.require_code returned _ }
@@ -34,20 +34,29 @@ fn found(caller: SignedIn<Text>, request: Request, new: NewUtility) -> Response 
     founder = tx.members.get(tx.user_id) else panic("a caller is a member")
     state.utilities.insert(id, Private(id, Utility { name: new.name, founder: founder.id }))
     state.people.insert((id, founder.id), Private(id, Person { name: founder.name, role: :admin }))
-    Created(UtilityView { id, name: new.name, role: :admin }).respond()
+    Created(UtilityView { id, name: new.name, role: :admin, founded_by: founder.name }).respond()
   })
 }
 
 // Lists the utilities that the caller is in.
 fn list(caller: SignedIn<Text>, request: Request, wanted: Wanted) -> Page<UtilityView> {
-  database.read(request, state => {
+  places = database.read(request, state => {
     rows = state.people.all_with_key(it => it.member, caller.id)
-    Page(rows.page<UtilityView>(wanted.from, wanted.limit, ((id, _), person) => {
+    rows.page<(Text, Utility, Role)>(wanted.from, wanted.limit, ((id, _), person) => {
       viewer = access.viewer_for(state, caller, id)
       utility = state.utilities.get(id) else panic("a utility is never removed")
-      UtilityView { id, name: viewer.open(utility).name, role: viewer.open(person).role }
-    }))
+      (id, viewer.open(utility), viewer.open(person).role)
+    })
   })
+
+  // This comes after the read, so that it has even a founder who has only just signed up.
+  members = database.members()
+  items = places.items.map(((id, utility, role)) => {
+    founder = members.get(utility.founder) else panic("an account is never removed")
+    UtilityView { id, name: utility.name, role, founded_by: founder.name }
+  })
+
+  Page { items, next: places.next }
 }
 
 data PersonView is Json { name: Text, role: Role }
