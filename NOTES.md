@@ -2,8 +2,9 @@
 
 ## Open questions about the spec
 
-- **How is a password changed or recovered?** There's no way. If one leaks, an admin has to remove
-  that account. If a utility's only admin forgets theirs, nobody can manage it again.
+- **May someone go back to a password that they had earlier?** They may, and it then lets in whoever
+  knew it. Only the current one is refused, for rule 10. Refusing the others would take keeping every
+  old password's hash.
 - **How does water become energy?** The spec gives no head or efficiency. Each reservoir has one
   fixed rate, in kWh for each acre-foot through the turbines. So a fuller pool earns no more for the
   same water, and the ranking doesn't reward a curve for keeping the head high.
@@ -37,6 +38,7 @@
    its own reservoir.
 9. On a server with a founding code, someone who has neither the code nor a place in a utility can
    store nothing beyond their own account and sign-ins.
+10. Once I've changed my password, nothing that let anyone in as me before still does.
 
 ## Other rules
 
@@ -61,6 +63,9 @@
 - A utility keeps an admin for as long as it has any people or reservoirs. Once the last person has
   left, nobody can enter it again, and it still counts among its founder's 20.
 - An account can't be deleted.
+- A new password that's the same as the old one gets 400, even with its accents typed another way.
+- After five wrong old passwords, a change waits its turn or gets 429. Past ten from all addresses
+  together, the account gets one try every 30 s, so whoever has one of its tokens can hold one up.
 - A backtest belongs to its utility, so it's finished and kept after its submitter has left.
 - An outsider gets 404 for every well-formed request under a utility, even a repeat of a write that
   they made before they left. A malformed one gets 400, whether or not the utility exists.

@@ -53,6 +53,7 @@ can use the routes under it.
 |-|-|
 | `POST /join`, `POST /login` | Take a `name` and a `password`, and return a `token`. Don't use an email address, or no admin can add you |
 | `POST /logout` | Ends the session |
+| `POST /password` | Takes your `old_password` and a `new_password`, and returns a new `token`. All of your earlier tokens stop working |
 | `POST /utilities` | Founds a utility with this `name`, with you as its admin. If the server has a founding code, send it as `code`, or get 403 `bad_code` |
 | `GET /utilities` | Lists the utilities that you're in. Each has `founded_by`, the name of the account that founded it, even if they've left |
 | `GET U/people` | Lists its people |
@@ -76,6 +77,10 @@ NOTES.md has the limits, and what was decided where the spec is silent.
 **Check `founded_by` before you upload.** People are added without being asked, and utilities' names
 may repeat. So someone else can put a second "Pine PUD" in your list, and read what you send to it.
 Read the name closely, since anyone can sign up under one that looks like your colleague's.
+
+**Give each utility two admins,** since a forgotten password can't be recovered. The other admin can
+then add your new account and remove the old one. If a password leaks, change it before someone else
+does, and then check your utilities' people for anyone whom they added.
 
 ## What's proved, and what's only tested
 

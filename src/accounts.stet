@@ -1,4 +1,8 @@
-// Signing up, and logging in and out.
+// Signing up, logging in and out, and changing a password.
+import error
+import json { Json }
+import unicode
+import server/account { Password }
 import server/http { Anyone, NoLimit, Request, Response, SignedIn }
 import server/members
 import server/verbs { Verbs }
@@ -11,6 +15,7 @@ pub fn add_routes(edit router: http.Router<Text>) {
   router.with(members.slow, group => {
     group.write("POST /join", join)
     group.write("POST /login", log_in)
+    group.write("POST /password", change_password)
   })
 }
 
@@ -25,4 +30,35 @@ fn log_in(_: Anyone<NoLimit>, request: Request) -> Response {
 
 fn log_out(caller: SignedIn<Text>, request: Request) -> Response {
   members.log_out(request, caller, database)
+}
+
+// These are text, since a `Password` can't be compared.
+data PasswordChange is Json { old_password: Text, new_password: Text }
+
+fn change_password(caller: SignedIn<Text>, request: Request, sent: PasswordChange) -> Response {
+  (from, to) = (Password(sent.old_password), Password(sent.new_password))
+  members.new_password(request, caller, from, to, database, (_, member) => {
+    // The library makes all of sign-up's checks but this one.
+    if loose_spelling(sent.new_password) == loose_spelling(member.name) {
+      fail error.bad_request(
+        "the password can't be the name that you sign in with",
+        code: "bad_password",
+      )
+    }
+
+    // Passwords are hashed in NFC, so the old one would still log in.
+    if unicode.nfc(sent.new_password) == unicode.nfc(sent.old_password) {
+      fail error.bad_request(
+        "the new password has to differ from the old one",
+        code: "bad_password",
+      )
+    }
+
+    http.json_of(200, member)
+  })
+}
+
+// How sign-up compares a password with the name. Passing through upper case makes ß match ss.
+fn loose_spelling(text: Str) -> Text {
+  unicode.lower_simple(unicode.upper(unicode.lower_simple(unicode.nfc(unicode.trim(text)))))
 }

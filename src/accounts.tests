@@ -1,7 +1,11 @@
 import json
 import tasks
-import server/scenarios { Reply, TestClient, anonymous, as_user, power_loss, served_routes, start }
-import ./clients { add_person, add_reservoir, found_utility, with_server }
+import unicode
+import server/scenarios {
+  Reply, TestClient, anonymous, as_user, checkpoint, count_writes_containing, power_loss,
+  served_routes, start, stored_rows, wait,
+}
+import ./clients { add_person, add_reservoir, found_utility, password_change, with_server }
 
 with scenarios
 
@@ -16,7 +20,7 @@ fn enter(path: Str, name: Str, password: Str) -> Reply {
 fn ann_by(reply: Reply) -> TestClient { as_user("ann").with_login(reply) }
 
 fn change(person: TestClient, from: Str, to: Str) -> Reply {
-  person.post("/password", json.object().put("old_password", from).put("new_password", to).finish())
+  person.post("/password", password_change(from, to))
 }
 
 test "a leaked password can be changed" {
@@ -134,5 +138,101 @@ test "whatever fails, the password and its tokens are replaced together or not a
     expect enter("/login", "ann", first_password).status() == expected
     expect ann.get("/utilities").status() == expected
     expect is_changed or change(ann, first_password, second_password).status() == 200
+  })
+}
+
+test "a new password is refused just when sign-up would refuse it" {
+  set_time_limit(2m)
+  name = each(
+    "Rosalind-Franklin",
+    "Zo\u{eb}-\u{130}pek-Stra\u{df}e-\u{39f}\u{3a3}",
+    "Zoe\u{308}-Franklin",
+    "rosalind@pine.example",
+  )
+  spellings: List<Text> = [
+    name,
+    name.lower_ascii(),
+    name.upper_ascii(),
+    unicode.lower(name),
+    unicode.upper(name),
+    unicode.lower_simple(name),
+    unicode.fold_simple(name),
+    name.replace("\u{df}", "\u{1e9e}").replace("i", "\u{131}"),
+    unicode.nfd(name),
+    " {name}",
+    "{name}\t",
+    "{name}\u{a0}",
+    "{name}!",
+    "rosalind",
+  ]
+  others: List<Text> = [
+    "",
+    "abc",
+    "7 chars",
+    "8 chars!",
+    "\u{e9}".repeat(7),
+    "iloveyou",
+    "ILoveYou",
+    "with a \u{0} in it",
+    "x".repeat(4_096),
+    "x".repeat(4_097),
+    "\u{e9}".repeat(2_049),
+  ]
+
+  candidates = spellings + others
+  candidate = candidates[each(0..candidates.size)]
+  with_server(() => {
+    joined = enter("/join", name, candidate)
+    is_allowed = joined.status() != 400
+    ready = if is_allowed {
+      change(ann_by(joined), candidate, first_password)
+    } else {
+      enter("/join", name, first_password)
+    }
+
+    expect change(ann_by(ready), first_password, candidate).status()
+      == if is_allowed { 200 } else { 400 }
+    expect enter("/login", name, if is_allowed { candidate } else { first_password }).status()
+      == 200
+  })
+}
+
+test "guesses at the old password are slowed, even if they're sent together" {
+  with_server(() => {
+    ann = ann_by(enter("/join", "ann", first_password))
+    began = Clock.monotonic()
+    for i in 0..5 {
+      expect change(ann, "guess {i}", second_password).status() == 403
+    }
+
+    expect Clock.monotonic() - began < 1s
+
+    guesser = ann.with_timeout(2m)
+    statuses = tasks.map_index(50, i => change(guesser, "guess {i}", second_password).status())
+    expect statuses.all(status => status is 403 | 429)
+    expect statuses.count(status => status == 403) <= 10
+
+    wait(10m)
+    expect change(ann, first_password, second_password).status() == 200
+  })
+}
+
+test "a change stores neither password, and leaves no more rows than there were" {
+  with_server(() => {
+    since = checkpoint()
+    ann = ann_by(enter("/join", "ann", first_password)).with_header("idempotency-key", "1")
+    tables = stored_rows().map(row => row.table)
+    replies = [
+      change(ann, second_password, first_password),
+      change(ann, first_password, first_password),
+      change(ann, first_password, second_password),
+    ]
+
+    expect replies.map(reply => reply.status()) == [403, 400, 200]
+    expect stored_rows().map(row => row.table) == tables
+    for password in [first_password, second_password] {
+      expect not replies.any(reply => reply.contains(password))
+      expect since.places_reached(password).is_empty() and count_writes_containing(password) == 0
+    }
   })
 }

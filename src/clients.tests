@@ -15,6 +15,11 @@ pub fn log_in(name: Str) -> TestClient {
     .with_login(anonymous().post("/login", "name={name}&password={name}+password", :form))
 }
 
+// The body for POST /password.
+pub fn password_change(from: Str, to: Str) -> Text {
+  json.object().put("old_password", from).put("new_password", to).finish()
+}
+
 // Returns the new utility's path.
 pub fn found_utility(founder: TestClient, name: Str) -> Text {
   reply = founder.post("/utilities", json.object().put("name", name).finish())

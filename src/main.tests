@@ -1,9 +1,10 @@
 // Tests of the whole server, which find each route by themselves.
 import server/access_test { Customer }
 import server/request_search
-import server/scenarios
+import server/scenarios { as_user }
 import ./clients {
-  add_person, add_reservoir, await_result, submit_flat, found_utility, log_in, sign_up, with_server,
+  add_person, add_reservoir, await_result, submit_flat, found_utility, log_in, password_change,
+  sign_up, with_server,
 }
 
 with scenarios
@@ -15,6 +16,21 @@ fn set_up_customer(name: Str) -> Customer {
   planner = add_person(admin, utility, "{name}-planner", "planner")
   leaver = add_person(admin, utility, "{name}-leaver", "admin")
   spare = log_in(name)
+  careless = add_person(admin, utility, "{name}-careless", "admin")
+
+  // This passes through the planner's password, so that the search can replay a change as them.
+  passwords: List<Text> = [
+    "{name}-careless password",
+    "{name}-planner password",
+    "a third password",
+    "a fourth password",
+  ]
+  var renewed = careless
+  for at in 0..2 {
+    renewed = as_user(careless.name)
+      .with_login(renewed.post("/password", password_change(passwords[at], passwords[at + 1])))
+  }
+
   lake = add_reservoir(admin, utility, "{name} lake")
   _ = await_result(admin, submit_flat(admin, lake, "{name} curve", 500))
   Customer {
@@ -26,6 +42,10 @@ fn set_up_customer(name: Str) -> Customer {
     leavers: [
       (spare, spare.new_request("POST", "/logout", "")),
       (leaver, admin.new_request("DELETE", "{utility}/people/{name}-leaver", "")),
+      (
+        renewed,
+        renewed.new_request("POST", "/password", password_change(passwords[2], passwords[3])),
+      ),
     ],
   }
 }

@@ -1,11 +1,12 @@
 import tasks
 import server/saved_state
 import server/scenarios {
-  Reply, TestClient, becomes_true, checkpoint, day, kill, set_disk_fault, start, stored_rows, wait,
+  Reply, TestClient, as_user, becomes_true, checkpoint, day, kill, set_disk_fault, start,
+  stored_rows, wait,
 }
 import ./clients {
-  add_person, submit_flat, add_reservoir, await_result, flat_curve, found_utility, sign_up,
-  with_server,
+  add_person, submit_flat, add_reservoir, await_result, flat_curve, found_utility, password_change,
+  sign_up, with_server,
 }
 import ./samples { date }
 
@@ -132,6 +133,30 @@ test "a replay that keeps failing lets its submitter's others through, and is ne
     expect count_done(ann, lake) == 3
     wait(4h)
     expect becomes_true(15m, () => count_done(ann, lake) == 4)  // Tries are ten minutes apart.
+  })
+}
+
+test "someone who changes their password keeps their place, and their queued curves finish"
+    with scenarios, Simulator = SlowSimulator {} {
+  with_server(() => {
+    ann = sign_up("ann")
+    pine = found_utility(ann, "Pine PUD")
+    lake = add_reservoir(ann, pine, "Pine Lake")
+    bo = add_person(ann, pine, "bo", "planner")
+    _ = found_utility(bo, "Oak PUD")
+    backtests = List.filled_by(3, i => submit_flat(bo, lake, "{i}", 500))
+    wait(15s)
+    expect count_done(ann, lake) == 1
+
+    seen = ["/utilities", "{pine}/people", "{lake}/backtests"]
+    before = seen.map(path => copy bo.get(path).body)
+    renewed = as_user("bo")
+      .with_login(bo.post("/password", password_change("bo password", "a long password")))
+    expect seen.map(path => copy renewed.get(path).body) == before
+
+    wait(20s)
+    expect count_done(renewed, lake) == 3
+    expect renewed.delete(backtests[0]).status() == 204  // A planner may only delete their own.
   })
 }
 
