@@ -5,22 +5,6 @@
 - **May someone go back to a password that they had earlier?** They may, and it then lets in whoever
   knew it. Only the current one is refused, for rule 10. Refusing the others would take keeping every
   old password's hash.
-- **How does water become energy?** The spec gives no head or efficiency. Each reservoir has one
-  fixed rate, in kWh for each acre-foot through the turbines. So a fuller pool earns no more for the
-  same water, and the ranking doesn't reward a curve for keeping the head high.
-- **What is a "level"?** It's taken to be storage in whole acre-feet at the end of the day, and not
-  an elevation.
-- **What is a "year"?** Years are counted from the record's first day, so a record that starts on
-  1 January has calendar years, and one that starts on 1 October has water years. A record that
-  ends partway through a year is refused, since that part would pass for the worst year.
-- **What does the reservoir hold on the first day?** The planner says, with the reservoir. It
-  affects the first year's energy, and that year counts toward firm energy like any other.
-- **May an inflow be negative,** as net of evaporation? It's refused, since a day could then not
-  both balance and stay above the dead pool.
-- **May an admin add an account that's named by an email address?** It's refused, since nothing
-  checks that the address is theirs, and an admin would take it for their colleague. Such an account
-  can only found its own utilities. The alternatives are to confirm addresses by mail, to accept
-  them unchecked, or to refuse them at sign-up.
 
 ## Rules that must always hold
 
@@ -39,9 +23,18 @@
 9. On a server with a founding code, someone who has neither the code nor a place in a utility can
    store nothing beyond their own account and sign-ins.
 10. Once I've changed my password, nothing that let anyone in as me before still does.
+11. After an upgrade, everything that's already stored opens as it was, with the same results and
+    traces.
 
 ## Other rules
 
+- A level is storage in whole acre-feet at the end of the day, and not an elevation.
+- Years run from the record's first day, so one that starts on 1 October has water years. A record
+  that ends partway through a year is refused.
+- The planner gives the first day's storage, and the first year counts toward firm energy like any
+  other.
+- A negative inflow is refused.
+- A reservoir has one energy rate, in kWh for each acre-foot through the turbines, however full it is.
 - A day's inflow can be released on the day that it arrives.
 - A curve with a target below the dead pool or above the flood-pool top is refused.
 - A curve of 365 targets uses 28 February's on the leap day. One of 366 skips its 60th in other years.
@@ -58,10 +51,11 @@
 - A founding's `code` is checked after its body is read, and before the limit of 20 or a repeat. So
   a founding that's sent again after the code has changed gets 403, though its utility is kept.
 - A `code` that isn't text is a wrong one, and is ignored like any other if the server has none.
-- Adding an account whose name has an @ after its first character gets 409. One that founded the
+- An account that's named by an email address can't be added, since nothing checks that the address
+  is theirs. Any name with an @ after its first character counts, and gets 409. One that founded the
   utility can be demoted or removed like anyone else, and can't then be added back.
-- A utility keeps an admin for as long as it has any people or reservoirs. Once the last person has
-  left, nobody can enter it again, and it still counts among its founder's 20.
+- A utility keeps an admin for as long as it has any people or reservoirs. The last admin may leave
+  an empty one. Nobody can then enter it again, and it still counts among its founder's 20.
 - An account can't be deleted.
 - A new password that's the same as the old one gets 400, even with its accents typed another way.
 - After five wrong old passwords, a change waits its turn or gets 429. Past ten from all addresses
