@@ -124,6 +124,10 @@ older rows, but each download checks that its trace adds up to the saved result.
 These proofs trust sign-in and the store. Neither they nor the tests cover how long a reply takes.
 An id tells when it was made, and so can show that others were made in the same millisecond.
 
+**Proved of founding:** `POST /utilities` makes no change until the code's check has passed. On a
+server that has a code, just that exact text passes, and on one that has none, anything does. Reading
+the code from the setting and from the request is only tested.
+
 **Checked on every change:** who changes which rows, as above, that a utility keeps an admin until
 it's empty, and the limits on utilities, people, reservoirs and backtests.
 
@@ -133,8 +137,15 @@ it's empty, and the limits on utilities, people, reservoirs and backtests.
 - An accepted curve gets its result through crashes, disk faults and failed replays.
 - A server that's full starts again under the same memory limit, and a record reads back unchanged.
 - Another utility's data changes no rank, count, page or refusal, and uses up none of your limits.
+- Someone who has neither the code nor a place in a utility stores only their account and sign-ins,
+  by any route. No reply, log or file has the code.
+- `founded_by` names the founder, whatever has become of their place in the utility.
+- After a change of password, the old one and every earlier token are refused, through crashes and
+  logins at the same moment. The person keeps their places and curves, and guesses are slowed.
 - The order of the ranking, and that only an admin or its submitter deletes a backtest.
 - The requests, replies and CSV around the simulation, including that valid requests are accepted.
 
 The simulation is also compared with a slow model on every day, both directly and through the server.
-test/largest.stet runs a 200-year record through the built server.
+test/largest.stet runs a 200-year record through the built server. saved/ records the types that are
+stored, so that a release can't change them unnoticed. That an earlier release's data gives the same
+results and traces is checked by hand.
