@@ -2,9 +2,7 @@
 
 ## Open questions about the spec
 
-- **May someone go back to a password that they had earlier?** They may, and it then lets in whoever
-  knew it. Only the current one is refused, for rule 10. Refusing the others would take keeping every
-  old password's hash.
+None.
 
 ## Rules that must always hold
 
@@ -22,9 +20,17 @@
    its own reservoir.
 9. On a server with a founding code, someone who has neither the code nor a place in a utility can
    store nothing beyond their own account and sign-ins.
-10. Once I've changed my password, nothing that let anyone in as me before still does.
+10. Once I've changed my password, nothing that let anyone in as me before still does, unless I
+    choose an earlier password again.
 11. After an upgrade, everything that's already stored opens as it was, with the same results and
     traces.
+12. A day's rate is never outside the rates of the two points around its mean storage, and a fuller
+    pool never gets a lower one.
+13. Each year's energy is exactly the sum of its days in the trace.
+14. How energy is rated never moves any water. A curve has the same storage, release and spill on a
+    copy as on the original.
+15. A copy is stored with all of its curves or not at all, even through a crash, and the original's
+    results and traces stay as they were.
 
 ## Other rules
 
@@ -34,14 +40,24 @@
 - The planner gives the first day's storage, and the first year counts toward firm energy like any
   other.
 - A negative inflow is refused.
-- A reservoir has one energy rate, in kWh for each acre-foot through the turbines, however full it is.
+- A reservoir has either one energy rate, in kWh for each acre-foot through the turbines, or a table
+  of 2 to 200 rates by storage. A table's storages strictly rise, its rates never fall, and it reaches
+  from the dead pool to the flood-pool top.
+- With a table, a day's rate is read at the mean of its starting and ending storage, rounded down to
+  an acre-foot. Between two points it's on the straight line, rounded down to a hundredth.
+- Average energy is the mean of the years, rounded down to a hundredth. It doesn't affect rank.
 - A day's inflow can be released on the day that it arrives.
 - A curve with a target below the dead pool or above the flood-pool top is refused.
 - A curve of 365 targets uses 28 February's on the leap day. One of 366 skips its 60th in other years.
 - A record has 1 to 200 years. If it starts on 29 February, its common years start on the 28th.
-- A volume is at most 1,000,000,000 acre-feet. The energy rate is 0.01 to 10,000 kWh an acre-foot,
+- A volume is at most 1,000,000,000 acre-feet. An energy rate is 0.01 to 10,000 kWh an acre-foot,
   in hundredths.
 - A reservoir can't be edited. To correct or extend its record, add another and submit the curves again.
+- A copy changes only the name and the rating. It gets every backtest that the original has at that
+  moment, queued or done, in the same order, as a new sweep of the caller's. The two are then
+  independent.
+- A copy that would pass a limit is refused whole. If it would pass both the limit on waiting replays
+  and another, it gets the 429, as a single curve does.
 - Backtests that tie on firm energy and spill days share a rank, and the earlier one is listed first.
 - A queued backtest's trace gets 409.
 - Each person's curves are replayed one at a time, so their own single run waits for their own
@@ -58,6 +74,8 @@
   an empty one. Nobody can then enter it again, and it still counts among its founder's 20.
 - An account can't be deleted.
 - A new password that's the same as the old one gets 400, even with its accents typed another way.
+- Someone may go back to a password that they had earlier, and it then lets in whoever knew it.
+- An account keeps 20 sign-ins at a time. One more ends the one that was least recently used.
 - After five wrong old passwords, a change waits its turn or gets 429. Past ten from all addresses
   together, the account gets one try every 30 s, so whoever has one of its tokens can hold one up.
 - A backtest belongs to its utility, so it's finished and kept after its submitter has left.
