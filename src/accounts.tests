@@ -92,6 +92,33 @@ test "a change that would leave the old password working is refused" {
   })
 }
 
+test "going back to an earlier password is allowed, and brings back none of its tokens" {
+  with_server(() => {
+    first = ann_by(enter("/join", "ann", first_password))
+    second = ann_by(change(first, first_password, second_password))
+    expect change(second, second_password, first_password).status() == 200
+    expect enter("/login", "ann", first_password).status() == 200
+    expect is_shut_out(first) and is_shut_out(second)
+  })
+}
+
+test "an account's 21st sign-in ends the one that was least recently used" {
+  with_server(() => {
+    var sessions: List<TestClient> = [ann_by(enter("/join", "ann", first_password))]
+    for _ in 1..20 {
+      sessions.push(ann_by(enter("/login", "ann", first_password)))
+    }
+
+    wait(1s)
+    expect sessions[0].get("/utilities").status() == 200
+
+    sessions.push(ann_by(enter("/login", "ann", first_password)))
+    for at, session in sessions {
+      expect session.get("/utilities").status() == if at == 1 { 401 } else { 200 }
+    }
+  })
+}
+
 test "a thief who acts during the change doesn't stay in beside me" {
   set_time_limit(2m)
   with_server(() => {
