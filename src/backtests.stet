@@ -30,6 +30,7 @@ pub data Summary is Json {
   submitted_at: Moment,
   status: Status,
   firm_energy_kwh: Kwh?,
+  average_energy_kwh: Kwh?,
   spill_days: Size?,
 }
 
@@ -41,6 +42,7 @@ fn summary_of(id: Str, backtest: Backtest, outcome: Outcome?) -> Summary {
     submitted_at: backtest.submitted_at,
     status: if outcome is none { :queued } else { :done },
     firm_energy_kwh: outcome?.firm_energy,
+    average_energy_kwh: outcome.map(done => done.average_energy()),
     spill_days: outcome?.spill_days,
   }
 }

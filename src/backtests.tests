@@ -1,8 +1,11 @@
 import server/scenarios
 import ./clients {
-  add_person, add_reservoir, await_result, flat_curve, found_utility, sign_up, submit_flat,
-  with_server,
+  add_person, add_reservoir, add_site, await_result, flat_curve, found_utility, sign_up,
+  submit_flat, with_server,
 }
+import ./samples { pine_lake }
+import ./simulation { Site }
+import ./water { AcreFeet }
 
 with scenarios
 
@@ -12,7 +15,7 @@ test "a submitted curve gets its firm energy, spill days and each year's energy"
     lake = add_reservoir(ann, found_utility(ann, "Pine PUD"), "Pine Lake")
     accepted = ann.post("{lake}/backtests", flat_curve("Half full", 500))
     expect accepted.status() == 202 and accepted.text_at("status") == "queued"
-    expect not accepted.contains("firm_energy")
+    expect not accepted.contains("firm_energy") and not accepted.contains("average_energy")
 
     done = await_result(ann, "{lake}/backtests/{accepted.text_at("id")}")
     expect done.text_at("name") == "Half full" and done.text_at("submitted_by") == "ann"
@@ -20,6 +23,29 @@ test "a submitted curve gets its firm energy, spill days and each year's energy"
     expect done.json_at("years.0") == `{"first_day":"1963-01-01","energy_kwh":45625.00}`
     expect done.json_at("years.1") == `{"first_day":"1964-01-01","energy_kwh":1250.00}`
     expect done.int_at("years.size") == 2 and done.int_at("targets.size") == 365
+  })
+}
+
+test "average energy is shown wherever firm energy is" {
+  with_server(() => {
+    ann = sign_up("ann")
+    lake = add_reservoir(ann, found_utility(ann, "Pine PUD"), "Pine Lake")
+    done = await_result(ann, submit_flat(ann, lake, "Half full", 500))
+    for reply in [done, ann.get("{lake}/backtests"), ann.get("{lake}/ranking")] {
+      expect reply.contains(`"firm_energy_kwh":1250.00,"average_energy_kwh":23437.50,`)
+    }
+  })
+}
+
+test "average energy is rounded down" {
+  with_server(() => {
+    ann = sign_up("ann")
+    site = Site { ..pine_lake([3] + List<AcreFeet>.filled(730, 0)), kwh_per_acre_foot: 0.01 }
+    lake = add_site(ann, found_utility(ann, "Pine PUD"), site)
+    done = await_result(ann, submit_flat(ann, lake, "Half full", 500))
+    expect done.json_at("years.0.energy_kwh") == "0.03"
+    expect done.json_at("years.1.energy_kwh") == "0.00"
+    expect done.json_at("average_energy_kwh") == "0.01"
   })
 }
 

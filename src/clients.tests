@@ -2,7 +2,7 @@
 import json
 import server/scenarios { Reply, TestClient, anonymous, as_user, becomes_true }
 import ./main
-import ./simulation { Kwh }
+import ./simulation { Kwh, Site }
 
 pub fn with_server(scene: fn()) { scenarios.run(main.main, scene) }
 
@@ -54,6 +54,22 @@ pub fn add_reservoir(planner: TestClient, utility: Str, name: Str) -> Text {
   reply = planner.post("{utility}/reservoirs", sample_reservoir(name))
   expect reply.status() == 201
   "{utility}/reservoirs/{reply.text_at("id")}"
+}
+
+// Stores the site as a reservoir, and returns its path.
+pub fn add_site(planner: TestClient, utility: Str, site: Site) -> Text {
+  body = json.object()
+    .put("name", "Pine Lake")
+    .put("dead_pool", site.dam.dead_pool)
+    .put("flood_pool_top", site.dam.flood_pool_top)
+    .put("turbine_capacity", site.dam.turbine_capacity)
+    .put("kwh_per_acre_foot", site.kwh_per_acre_foot)
+    .put("initial_storage", site.initial_storage)
+    .put("first_day", site.record.first_day)
+    .put("inflows", site.record.inflows)
+  stored = planner.post("{utility}/reservoirs", body.finish())
+  expect stored.text_at("first_day") == "{site.record.first_day}"
+  "{utility}/reservoirs/{stored.text_at("id")}"
 }
 
 // The body for a curve that has one target all year.

@@ -1,4 +1,17 @@
 // Values that several files' tests build.
 import time { Date }
+import ./inflow { InflowRecord }
+import ./simulation { Site }
+import ./water { AcreFeet, Dam }
 
 pub fn date(text: Str) -> Date { Date.read(text) else panic("that isn't a date") }
+
+// README.md's reservoir, with these inflows from 1 January 1963.
+pub fn pine_lake(inflows: List<AcreFeet>) -> Site {
+  Site {
+    dam: Dam { dead_pool: 100, flood_pool_top: 1_000, turbine_capacity: 50 },
+    kwh_per_acre_foot: 2.5,
+    initial_storage: 500,
+    record: InflowRecord { first_day: date("1963-01-01"), inflows },
+  }
+}

@@ -58,6 +58,19 @@ pub fn trace(site: Site, curve: Curve) -> List<Day> {
 
 pub data Outcome { firm_energy: Kwh, spill_days: Size, yearly_energy: List<Kwh> }
 
+// The mean of the years, rounded down to a hundredth.
+pub fn Outcome.average_energy(self) -> Kwh {
+  require not @yearly_energy.is_empty()
+  claim never panics
+  claim result.units * @yearly_energy.size
+    <= @yearly_energy.sum(energy => energy.units)
+    < (result.units + 1) * @yearly_energy.size
+
+  // The largest years add up to more than a Kwh holds.
+  total = @yearly_energy.sum(energy => i128(energy.units))
+  Kwh.units(Int(total.floor_div(@yearly_energy.size)))
+}
+
 pub fn summarize(site: Site, days: [Day]) -> Outcome {
   require days.size == site.record.inflows.size
   claim never panics

@@ -39,6 +39,14 @@ test "the largest numbers don't overflow" {
   expect summarize(site, trace(site, flat(0))).firm_energy == 3_660_000_000_000_000
 }
 
+fn average_of(yearly_energy: List<Kwh>) -> Kwh {
+  Outcome { firm_energy: 0, spill_days: 0, yearly_energy }.average_energy()
+}
+
+expect average_of([0.03, 0]) == 0.01
+expect average_of([0.01, 0.01, 0]) == 0
+expect average_of(List<Kwh>.filled(200, 3_660_000_000_000_000)) == 3_660_000_000_000_000
+
 fn expect_same_as_model(site: Site, targets: Targets) {
   (days, expected) = (trace(site, Curve { targets }), model.replay(site, targets))
   expect days.size == expected.days.size

@@ -2,7 +2,7 @@
 import json
 import random
 import server/scenarios { TestClient }
-import ./clients { await_result, found_utility, sign_up, with_server }
+import ./clients { add_site, await_result, found_utility, sign_up, with_server }
 import ./inflow { InflowRecord }
 import ./model
 import ./samples { date }
@@ -13,20 +13,7 @@ with scenarios
 
 // Stores the site, submits the curve, and returns the backtest's path.
 fn submit(planner: TestClient, site: Site, targets: List<AcreFeet>) -> Text {
-  utility = found_utility(planner, "Pine PUD")
-  body = json.object()
-    .put("name", "Pine Lake")
-    .put("dead_pool", site.dam.dead_pool)
-    .put("flood_pool_top", site.dam.flood_pool_top)
-    .put("turbine_capacity", site.dam.turbine_capacity)
-    .put("kwh_per_acre_foot", site.kwh_per_acre_foot)
-    .put("initial_storage", site.initial_storage)
-    .put("first_day", site.record.first_day)
-    .put("inflows", site.record.inflows)
-  stored = planner.post("{utility}/reservoirs", body.finish())
-  expect stored.text_at("first_day") == "{site.record.first_day}"
-
-  backtests = "{utility}/reservoirs/{stored.text_at("id")}/backtests"
+  backtests = "{add_site(planner, found_utility(planner, "Pine PUD"), site)}/backtests"
   curve = json.object().put("name", "Seasonal").put("targets", targets).finish()
   "{backtests}/{planner.post(backtests, curve).text_at("id")}"
 }
@@ -74,6 +61,8 @@ test "the server's result and trace are the slow model's, wherever the record st
     done = await_result(ann, backtest)
     expect done.json_at("targets") == json.encode(targets)
     expect done.json_at("firm_energy_kwh") == "{expected.outcome.firm_energy}"
+    expect done.json_at("average_energy_kwh")
+      == "{expected.outcome.yearly_energy.sum().div(5, :down)}"
     expect done.int_at("spill_days") == expected.outcome.spill_days
     expect done.int_at("years.size") == 5
     for year, energy in expected.outcome.yearly_energy {
