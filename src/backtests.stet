@@ -7,10 +7,11 @@ import server/private_rows { Private }
 import server/verbs { Verbs }
 import ./access
 import ./curve { Curve, Targets }
+import ./energy { Kwh }
 import ./fields
 import ./paging { Page, Wanted }
 import ./replays
-import ./simulation { Kwh, Outcome }
+import ./simulation { Outcome }
 import ./state { Backtest, database, Name, standing, State }
 
 pub fn add_routes(edit router: http.Router<Text>) {

@@ -1,8 +1,9 @@
 // Steps that the scenes share. They run the real server on a simulated network, disk and clock.
 import json
 import server/scenarios { Reply, TestClient, anonymous, as_user, becomes_true }
+import ./energy { Kwh }
 import ./main
-import ./simulation { Kwh, Site }
+import ./simulation { Site }
 
 pub fn with_server(scene: fn()) { scenarios.run(main.main, scene) }
 

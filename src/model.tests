@@ -3,8 +3,9 @@
 import random
 import time { Date }
 import ./curve { Targets }
+import ./energy { EnergyTable, Kwh, Point, Rating }
 import ./inflow { InflowRecord }
-import ./simulation { Kwh, Outcome, Site }
+import ./simulation { Outcome, Site }
 import ./water { AcreFeet, Dam, Day }
 
 pub data Expected { days: List<(Date, Day)>, year_starts: List<Date>, outcome: Outcome }
@@ -39,6 +40,21 @@ pub fn replay(site: Site, targets: [AcreFeet]) -> Expected {
 
   outcome = Outcome { firm_energy: yearly_energy.sorted()[0], spill_days, yearly_energy }
   Expected { days, year_starts, outcome }
+}
+
+// Looks through the points in order, and weighs the two around the storage by how near it they are.
+pub fn rate_at(rating: Rating, storage: Int) -> Kwh {
+  match rating {
+    :single(rate) => rate
+    :by_storage(points) => {
+      var at = 0
+      while storage > points[at + 1].storage { at += 1 }
+      (low, high) = (points[at], points[at + 1])
+      weighted = low.kwh_per_acre_foot * (high.storage - storage)
+        + high.kwh_per_acre_foot * (storage - low.storage)
+      weighted.div(high.storage - low.storage, :down)
+    }
+  }
 }
 
 fn month_lengths(has_leap_day: Bool) -> [Int; 12] {
@@ -85,4 +101,19 @@ pub fn draw(
   }
 
   (site, List<AcreFeet>.filled_by(curve_size, _ => dead_pool + rng.below(depth)))
+}
+
+// Draws a table for a small dam. It may have flat stretches, and may end at either pool or past it.
+pub fn draw_table(edit rng: random.Rng, dam: Dam) -> EnergyTable {
+  (widest, steepest) = (1 + rng.below(100), 1 + rng.below(2_000))
+  var storage = max(dam.dead_pool - rng.below(3), 0), rate = Kwh.units(1 + rng.below(500))
+  var points: List<Point> = [Point { storage, kwh_per_acre_foot: rate }]
+  while points.size < 2 or storage < dam.flood_pool_top {
+    storage += 1 + rng.below(widest)
+    if points.size == 199 { storage = max(storage, dam.flood_pool_top) }
+    if rng.below(4) > 0 { rate += Kwh.units(rng.below(steepest)) }
+    points.push(Point { storage, kwh_per_acre_foot: rate })
+  }
+
+  points
 }

@@ -6,10 +6,11 @@ import server/http { Created, Reply, Request, Response, SignedIn }
 import server/private_rows { Private }
 import server/verbs { Verbs }
 import ./access
+import ./energy { KwhPerAcreFoot }
 import ./fields
 import ./inflow { InflowRecord }
 import ./paging { Page, Wanted }
-import ./simulation { KwhPerAcreFoot, Site }
+import ./simulation { Site }
 import ./state { database, Name, Reservoir, State }
 import ./water { AcreFeet, Dam }
 

@@ -1,5 +1,6 @@
 // Values that several files' tests build.
 import time { Date }
+import ./energy { EnergyTable, Kwh, Point }
 import ./inflow { InflowRecord }
 import ./simulation { Site }
 import ./water { AcreFeet, Dam }
@@ -15,3 +16,10 @@ pub fn pine_lake(inflows: List<AcreFeet>) -> Site {
     record: InflowRecord { first_day: date("1963-01-01"), inflows },
   }
 }
+
+// Makes a table from pairs of a storage and a rate.
+pub fn table_of(pairs: [(Int, Kwh)]) -> EnergyTable {
+  pairs.map(((storage, kwh_per_acre_foot)) => Point { storage, kwh_per_acre_foot })
+}
+
+pub fn table_a() -> EnergyTable { table_of([(0, 1), (400, 2), (1_100, 3)]) }

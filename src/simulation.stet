@@ -1,12 +1,8 @@
 // Replays a curve against a reservoir's inflow record, and sums up how it did.
 import ./curve { Curve }
+import ./energy { Kwh, KwhPerAcreFoot }
 import ./inflow { InflowRecord }
 import ./water { AcreFeet, Dam, Day }
-
-pub type Kwh = Decimal(2)
-
-// An acre-foot gives about 1 kWh for each foot that it falls, and no plant has a 10,000-foot head.
-pub type KwhPerAcreFoot = Kwh where 0 < it <= 10_000
 
 // All that a replay needs besides the curve.
 pub data Site {
