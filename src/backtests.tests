@@ -40,7 +40,7 @@ test "average energy is shown wherever firm energy is" {
 test "average energy is rounded down" {
   with_server(() => {
     ann = sign_up("ann")
-    site = Site { ..pine_lake([3] + List<AcreFeet>.filled(730, 0)), kwh_per_acre_foot: 0.01 }
+    site = Site { ..pine_lake([3] + List<AcreFeet>.filled(730, 0)), rating: :single(0.01) }
     lake = add_site(ann, found_utility(ann, "Pine PUD"), site)
     done = await_result(ann, submit_flat(ann, lake, "Half full", 500))
     expect done.json_at("years.0.energy_kwh") == "0.03"

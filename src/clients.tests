@@ -1,7 +1,7 @@
 // Steps that the scenes share. They run the real server on a simulated network, disk and clock.
 import json
 import server/scenarios { Reply, TestClient, anonymous, as_user, becomes_true }
-import ./energy { Kwh }
+import ./energy { Kwh, Rating }
 import ./main
 import ./simulation { Site }
 
@@ -57,14 +57,21 @@ pub fn add_reservoir(planner: TestClient, utility: Str, name: Str) -> Text {
   "{utility}/reservoirs/{reply.text_at("id")}"
 }
 
+// The start of a body for a reservoir or a copy.
+fn name_and_rating(name: Str, rating: Rating) -> json.Writer {
+  named = json.object().put("name", name)
+  match rating {
+    :single(rate) => named.put("kwh_per_acre_foot", rate)
+    :by_storage(points) => named.put("energy_table", points)
+  }
+}
+
 // Stores the site as a reservoir, and returns its path.
-pub fn add_site(planner: TestClient, utility: Str, site: Site) -> Text {
-  body = json.object()
-    .put("name", "Pine Lake")
+pub fn add_site(planner: TestClient, utility: Str, site: Site, name: Str = "Pine Lake") -> Text {
+  body = name_and_rating(name, site.rating)
     .put("dead_pool", site.dam.dead_pool)
     .put("flood_pool_top", site.dam.flood_pool_top)
     .put("turbine_capacity", site.dam.turbine_capacity)
-    .put("kwh_per_acre_foot", site.kwh_per_acre_foot)
     .put("initial_storage", site.initial_storage)
     .put("first_day", site.record.first_day)
     .put("inflows", site.record.inflows)

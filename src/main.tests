@@ -3,9 +3,11 @@ import server/access_test { Customer }
 import server/request_search
 import server/scenarios { as_user }
 import ./clients {
-  add_person, add_reservoir, await_result, submit_flat, found_utility, log_in, password_change,
-  sign_up, with_server,
+  add_person, add_reservoir, add_site, await_result, submit_flat, found_utility, log_in,
+  password_change, sign_up, with_server,
 }
+import ./samples { pine_lake, table_a, wet_then_dry }
+import ./simulation { Site }
 
 with scenarios
 
@@ -31,8 +33,15 @@ fn set_up_customer(name: Str) -> Customer {
       .with_login(renewed.post("/password", password_change(passwords[at], passwords[at + 1])))
   }
 
-  lake = add_reservoir(admin, utility, "{name} lake")
-  _ = await_result(admin, submit_flat(admin, lake, "{name} curve", 500))
+  rated = Site { ..pine_lake(wet_then_dry()), rating: :by_storage(table_a()) }
+  lakes = [
+    add_reservoir(admin, utility, "{name} lake"),
+    add_site(admin, utility, rated, "{name} pond"),
+  ]
+  for lake in lakes {
+    _ = await_result(admin, submit_flat(admin, lake, "{name} curve", 500))
+  }
+
   Customer {
     people: [admin, planner],
     refused: [

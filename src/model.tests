@@ -8,11 +8,17 @@ import ./inflow { InflowRecord }
 import ./simulation { Outcome, Site }
 import ./water { AcreFeet, Dam, Day }
 
-pub data Expected { days: List<(Date, Day)>, year_starts: List<Date>, outcome: Outcome }
+pub data Expected {
+  days: List<(Date, Day)>,
+  rates: List<Kwh>,
+  year_starts: List<Date>,
+  outcome: Outcome,
+}
 
 pub fn replay(site: Site, targets: [AcreFeet]) -> Expected {
   var date = site.record.first_day, storage: Int = site.initial_storage, spill_days = 0
   var days = List<(Date, Day)>(), year_starts = List<Date>(), yearly_energy = List<Kwh>()
+  var rates = List<Kwh>()
   for inflow in site.record.inflows {
     if starts_year(date, site.record.first_day) {
       year_starts.push(date)
@@ -27,11 +33,15 @@ pub fn replay(site: Site, targets: [AcreFeet]) -> Expected {
     storage += inflow
     while storage > target and release < site.dam.turbine_capacity {
       (storage, release) = (storage - 1, release + 1)
-      yearly_energy[yearly_energy.size - 1] += site.kwh_per_acre_foot
     }
 
     while storage > site.dam.flood_pool_top { (storage, spill) = (storage - 1, spill + 1) }
     if spill > 0 { spill_days += 1 }
+
+    rate =
+      rate_at(site.rating, min(starting_storage, storage) + (storage - starting_storage).abs() / 2)
+    rates.push(rate)
+    for _ in 0..release { yearly_energy[yearly_energy.size - 1] += rate }
 
     day = Day { starting_storage, inflow, target, release, spill, ending_storage: storage }
     days.push((date, day))
@@ -39,7 +49,7 @@ pub fn replay(site: Site, targets: [AcreFeet]) -> Expected {
   }
 
   outcome = Outcome { firm_energy: yearly_energy.sorted()[0], spill_days, yearly_energy }
-  Expected { days, year_starts, outcome }
+  Expected { days, rates, year_starts, outcome }
 }
 
 // Looks through the points in order, and weighs the two around the storage by how near it they are.
@@ -95,7 +105,7 @@ pub fn draw(
 
   site = Site {
     dam: Dam { dead_pool, flood_pool_top: dead_pool + depth - 1, turbine_capacity: rng.below(30) },
-    kwh_per_acre_foot: Kwh.units(1 + rng.below(50_000)),
+    rating: :single(Kwh.units(1 + rng.below(50_000))),
     initial_storage: dead_pool + rng.below(depth),
     record: InflowRecord { first_day, inflows },
   }
@@ -116,4 +126,8 @@ pub fn draw_table(edit rng: random.Rng, dam: Dam) -> EnergyTable {
   }
 
   points
+}
+
+pub fn with_drawn_table(edit rng: random.Rng, site: Site) -> Site {
+  Site { ..site, rating: :by_storage(draw_table(edit rng, site.dam)) }
 }

@@ -1,12 +1,14 @@
 // The routes for a utility's reservoirs. A reservoir can't be edited, so that all of its backtests
 // can be compared.
+import error
+import format
 import json { Json }
 import time { Date }
 import server/http { Created, Reply, Request, Response, SignedIn }
 import server/private_rows { Private }
 import server/verbs { Verbs }
 import ./access
-import ./energy { KwhPerAcreFoot }
+import ./energy { EnergyTable, KwhPerAcreFoot, Rating }
 import ./fields
 import ./inflow { InflowRecord }
 import ./paging { Page, Wanted }
@@ -25,18 +27,41 @@ pub fn add_routes(edit router: http.Router<Text>) {
   router.write("DELETE /utilities/:utility/reservoirs/:reservoir", delete)
 }
 
+// A rating as it's sent and shown, which is just one of these fields.
+pub data RatingFields { kwh_per_acre_foot: KwhPerAcreFoot?, energy_table: EnergyTable? }
+pub RatingFields is Json { null_is_none = false }
+
+fn RatingFields.new(rating: Rating) -> RatingFields {
+  match rating {
+    :single(rate) => RatingFields { kwh_per_acre_foot: rate, energy_table: none }
+    :by_storage(points) => RatingFields { kwh_per_acre_foot: none, energy_table: points }
+  }
+}
+
+// Call this before looking for the utility, since a malformed request gets 400 from anyone.
+fn RatingFields.chosen(self) -> Rating {
+  points = @energy_table
+    else return :single(error.check_field("kwh_per_acre_foot", @kwh_per_acre_foot, "is needed"))
+  fields.check("energy_table", @kwh_per_acre_foot is none, "can't be sent with kwh_per_acre_foot")
+  :by_storage(points)
+}
+
+fn check_covers(rating: Rating, dam: Dam) {
+  fields.check("energy_table", rating.covers(dam), "must reach from dead_pool to flood_pool_top")
+}
+
 data NewReservoir is Json {
   name: Name,
   dead_pool: AcreFeet,
   flood_pool_top: AcreFeet,
   turbine_capacity: AcreFeet,
-  kwh_per_acre_foot: KwhPerAcreFoot,
+  rating: format.Flat<RatingFields>,
   initial_storage: AcreFeet,
   first_day: Date,
   inflows: List<AcreFeet>,
 }
 
-fn NewReservoir.checked(self) -> Reservoir {
+fn NewReservoir.checked(self, rating: Rating) -> Reservoir {
   dam = Dam {
     dead_pool: @dead_pool,
     flood_pool_top: @flood_pool_top,
@@ -54,14 +79,10 @@ fn NewReservoir.checked(self) -> Reservoir {
     inflow.is_whole_years(@first_day, @inflows.size),
     "must have a number for each day of 1 to 200 whole years, with their leap days",
   )
+  check_covers(rating, dam)
 
   record = InflowRecord { first_day: @first_day, inflows: @inflows }
-  site = Site {
-    dam,
-    kwh_per_acre_foot: @kwh_per_acre_foot,
-    initial_storage: @initial_storage,
-    record,
-  }
+  site = Site { dam, rating, initial_storage: @initial_storage, record }
 
   Reservoir { name: @name, site }
 }
@@ -72,7 +93,7 @@ pub data ReservoirView is Json {
   dead_pool: Int,
   flood_pool_top: Int,
   turbine_capacity: Int,
-  kwh_per_acre_foot: KwhPerAcreFoot,
+  rating: format.Flat<RatingFields>,
   initial_storage: Int,
   first_day: Date,
   years: Int,
@@ -86,7 +107,7 @@ fn view_of(id: Str, reservoir: Reservoir) -> ReservoirView {
     dead_pool: site.dam.dead_pool,
     flood_pool_top: site.dam.flood_pool_top,
     turbine_capacity: site.dam.turbine_capacity,
-    kwh_per_acre_foot: site.kwh_per_acre_foot,
+    rating: format.Flat(RatingFields(site.rating)),
     initial_storage: site.initial_storage,
     first_day: site.record.first_day,
     years: site.record.year_count(),
@@ -94,9 +115,10 @@ fn view_of(id: Str, reservoir: Reservoir) -> ReservoirView {
 }
 
 fn create(caller: SignedIn<Text>, request: Request, utility: Str, new: NewReservoir) -> Response {
+  rating = new.rating.value.chosen()
   access.write(request, caller, utility, (state, tx) => {
     _ = access.writer_for(state, tx, utility)
-    (id, reservoir) = (tx.new_id(), new.checked())
+    (id, reservoir) = (tx.new_id(), new.checked(rating))
     view = view_of(id, reservoir)
     state.reservoirs.insert((utility, id), Private(utility, reservoir))
     Created(view).respond()

@@ -1,6 +1,7 @@
-import server/scenarios { kill, start }
+import server/scenarios { TestClient, kill, start, stored_rows }
 import ./clients {
-  add_person, add_reservoir, found_utility, sample_reservoir, sign_up, with_server,
+  add_person, add_reservoir, await_result, found_utility, sample_reservoir, sign_up, submit_flat,
+  with_server,
 }
 
 with scenarios
@@ -49,5 +50,96 @@ test "a reservoir that can't be replayed is refused, with the field at fault" {
     }
 
     expect ann.get("{pine}/reservoirs").int_at("items.size") == 0
+  })
+}
+
+const pine_rate = `,"kwh_per_acre_foot":2.50`
+
+// A body's `energy_table`, with a comma before it. The rates are text, so that they can be invalid.
+fn table_field(points: [(Int, Str)]) -> Text {
+  items = points.map(((storage, rate)) => "\{\"storage\":{storage},\"kwh_per_acre_foot\":{rate}}")
+  ",\"energy_table\":[{items.join(",")}]"
+}
+
+fn table_of_size(size: Size) -> Text {
+  table_field(List<(Int, Str)>.filled_by(size, at => (at * 1_000, "2.50")))
+}
+
+// Stores Pine Lake with these fields in place of its rate.
+fn rate_pine_lake(planner: TestClient, utility: Str, rating: Str) -> scenarios.Reply {
+  planner.post("{utility}/reservoirs", sample_reservoir("Pine Lake").replace(pine_rate, rating))
+}
+
+test "a reservoir is shown with its table, and no rate beside it" {
+  with_server(() => {
+    ann = sign_up("ann")
+    pine = found_utility(ann, "Pine PUD")
+    table_a = table_field([(0, "1.00"), (400, "2.00"), (1_100, "3.00")])
+    stored = rate_pine_lake(ann, pine, table_a)
+    expect stored.status() == 201
+    expect stored.body.ends_with(
+      `"name":"Pine Lake","dead_pool":100,"flood_pool_top":1000,"turbine_capacity":50`
+        + table_a
+        + `,"initial_storage":500,"first_day":"1963-01-01","years":2}`
+    )
+
+    kill()
+    start([])
+    expect ann.get("{pine}/reservoirs/{stored.text_at("id")}").body == stored.body
+    expect ann.get("{pine}/reservoirs").json_at("items.0") == stored.body
+  })
+}
+
+test "a faulty rating is refused, with the field at fault" {
+  with_server(() => {
+    ann = sign_up("ann")
+    pine = found_utility(ann, "Pine PUD")
+    faults: List<(Text, Text)> = [
+      (pine_rate + table_field([(0, "1"), (400, "2"), (1_100, "3")]), "energy_table"),
+      (pine_rate + `,"energy_table":null`, "energy_table"),
+      ("", "kwh_per_acre_foot"),
+      (`,"kwh_per_acre_foot":null`, "kwh_per_acre_foot"),
+      (table_of_size(0), "energy_table"),
+      (table_of_size(1), "energy_table"),
+      (table_of_size(201), "energy_table"),
+      (table_field([(101, "1"), (1_000, "2")]), "energy_table"),
+      (table_field([(100, "1"), (999, "2")]), "energy_table"),
+      (table_field([(100, "2"), (1_000, "1.99")]), "energy_table"),
+      (table_field([(100, "1"), (500, "2"), (500, "2.5"), (1_000, "3")]), "energy_table"),
+      (table_field([(100, "1"), (600, "2"), (500, "2"), (1_000, "3")]), "energy_table"),
+      (table_field([(100, "0"), (1_000, "2")]), "energy_table[0].kwh_per_acre_foot"),
+      (table_field([(100, "1"), (1_000, "2.005")]), "energy_table[1].kwh_per_acre_foot"),
+      (table_field([(100, "1"), (1_000, "10000.01")]), "energy_table[1].kwh_per_acre_foot"),
+      (table_field([(-1, "1"), (1_000, "2")]), "energy_table[0].storage"),
+      (table_field([(100, "1"), (1_000_000_001, "2")]), "energy_table[1].storage"),
+      (pine_rate + `,"energy_tables":[]`, "energy_tables"),
+    ]
+
+    before = stored_rows()
+    for (rating, field) in faults {
+      reply = rate_pine_lake(ann, pine, rating)
+      expect (rating, reply.status(), reply.text_at("field")) == (rating, 400, field)
+    }
+
+    expect stored_rows() == before
+  })
+}
+
+test "a missing rating gets the same 400 as any missing field, even from an outsider" {
+  with_server(() => {
+    (ann, eve) = (sign_up("ann"), sign_up("eve"))
+    expect rate_pine_lake(each(ann, eve), found_utility(ann, "Pine PUD"), "").body
+      == `{"error":"bad_request","message":"kwh_per_acre_foot: is needed","field":"kwh_per_acre_foot"}`
+  })
+}
+
+test "a level table gives what its single rate does" {
+  with_server(() => {
+    ann = sign_up("ann")
+    pine = found_utility(ann, "Pine PUD")
+    level = each(table_field([(100, "2.5"), (1_000, "2.5")]), table_of_size(200))
+    lake = "{pine}/reservoirs/{rate_pine_lake(ann, pine, level).text_at("id")}"
+    done = await_result(ann, submit_flat(ann, lake, "Half full", 500))
+    expect done.json_at("firm_energy_kwh") == "1250.00" and done.int_at("spill_days") == 315
   })
 }

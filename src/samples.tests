@@ -11,7 +11,7 @@ pub fn date(text: Str) -> Date { Date.read(text) else panic("that isn't a date")
 pub fn pine_lake(inflows: List<AcreFeet>) -> Site {
   Site {
     dam: Dam { dead_pool: 100, flood_pool_top: 1_000, turbine_capacity: 50 },
-    kwh_per_acre_foot: 2.5,
+    rating: :single(2.5),
     initial_storage: 500,
     record: InflowRecord { first_day: date("1963-01-01"), inflows },
   }
@@ -23,3 +23,8 @@ pub fn table_of(pairs: [(Int, Kwh)]) -> EnergyTable {
 }
 
 pub fn table_a() -> EnergyTable { table_of([(0, 1), (400, 2), (1_100, 3)]) }
+
+// README.md's record: a wet year, and then a dry leap year.
+pub fn wet_then_dry() -> List<AcreFeet> {
+  List<AcreFeet>.filled(365, 60) + List<AcreFeet>.filled(366, 0)
+}

@@ -1,18 +1,49 @@
 // Replays a curve against a reservoir's inflow record, and sums up how it did.
+import server/store
 import ./curve { Curve }
-import ./energy { Kwh, KwhPerAcreFoot }
+import ./energy { Kwh, KwhPerAcreFoot, Rating }
 import ./inflow { InflowRecord }
 import ./water { AcreFeet, Dam, Day }
 
 // All that a replay needs besides the curve.
-pub data Site {
+pub data Site { dam: Dam, rating: Rating, initial_storage: AcreFeet, record: InflowRecord }
+  where dam.holds(initial_storage) and rating.covers(dam)
+
+pub Site is store.Row {
+  version = 2
+
+  fn upgrade(take old: SiteV1) -> Site {
+    Site {
+      dam: old.dam,
+      rating: :single(old.kwh_per_acre_foot),
+      initial_storage: old.initial_storage,
+      record: take old.record,
+    }
+  }
+}
+
+// A site as it was stored before there were energy tables.
+data SiteV1 {
   dam: Dam,
   kwh_per_acre_foot: KwhPerAcreFoot,
   initial_storage: AcreFeet,
   record: InflowRecord,
 } where dam.holds(initial_storage)
 
-pub fn Site.energy_of(self, release: Int) -> Kwh { @kwh_per_acre_foot * release }
+pub SiteV1 is store.Row
+
+// A day is rated at its mean storage, rounded down.
+pub fn Site.rate_on(self, day: Day) -> KwhPerAcreFoot {
+  require @dam.holds(day.starting_storage), @dam.holds(day.ending_storage)
+
+  @rating.rate_at((day.starting_storage + day.ending_storage) / 2)
+}
+
+pub fn Site.energy_on(self, day: Day) -> Kwh {
+  require @dam.holds(day.starting_storage), @dam.holds(day.ending_storage)
+
+  @rate_on(day) * day.release
+}
 
 // Whether the day at this position keeps every rule, and takes up where the one before left off.
 spec fn is_right(site: Site, curve: Curve, days: [Day], at: Int) -> Bool {
@@ -69,16 +100,17 @@ pub fn Outcome.average_energy(self) -> Kwh {
 
 pub fn summarize(site: Site, days: [Day]) -> Outcome {
   require days.size == site.record.inflows.size
+  require days.all(
+    day => site.dam.holds(day.starting_storage) and site.dam.holds(day.ending_storage)
+  )
   claim never panics
   claim terminates
   claim result.spill_days == days.count(day => day.spill > 0)
   claim result.yearly_energy.size == site.record.year_count()
   claim every year, energy in result.yearly_energy {
-    energy.units
-      == site.kwh_per_acre_foot.units
-        * days[site.record.year_start(year)..site.record.year_start(year + 1)].sum(
-          day => day.release
-        )
+    energy.units == days[site.record.year_start(year)..site.record.year_start(year + 1)].sum(
+      day => site.energy_on(day).units
+    )
   }
 
   claim every energy in result.yearly_energy { result.firm_energy <= energy }
@@ -86,7 +118,7 @@ pub fn summarize(site: Site, days: [Day]) -> Outcome {
 
   yearly_energy = List<Kwh>.filled_by(site.record.year_count(), year => {
     in_year = days[site.record.year_start(year)..site.record.year_start(year + 1)]
-    site.energy_of(in_year.sum(day => day.release))
+    in_year.sum(day => site.energy_on(day))
   })
 
   Outcome {

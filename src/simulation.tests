@@ -10,7 +10,7 @@ test "a wet year spills, and the dry year after it sets the firm energy" {
   inflows = List<AcreFeet>.filled(365, 60) + List<AcreFeet>.filled(366, 0)
   site = Site {
     dam: Dam { dead_pool: 100, flood_pool_top: 1_000, turbine_capacity: 50 },
-    kwh_per_acre_foot: 2.5,
+    rating: :single(2.5),
     initial_storage: 500,
     record: InflowRecord { first_day: date("1963-01-01"), inflows },
   }
@@ -28,7 +28,7 @@ test "the largest numbers don't overflow" {
   most = 1_000_000_000
   site = Site {
     dam: Dam { dead_pool: 0, flood_pool_top: most, turbine_capacity: most },
-    kwh_per_acre_foot: 10_000,
+    rating: :single(10_000),
     initial_storage: most,
     record: InflowRecord {
       first_day: date("1964-01-01"),
@@ -64,6 +64,7 @@ test "a replay agrees with the slow model on every day" (seed: u64) {
   first_day = Date { year, month, day: 1 + rng.below(time.days_in_month(year, month)) }
   (site, targets) = model.draw(edit rng, first_day, 1 + rng.below(5), 365 + rng.below(2))
   expect_same_as_model(site, targets)
+  expect_same_as_model(model.with_drawn_table(edit rng, site), targets)
 }
 
 // Five years from 1896 reach 1900, which isn't a leap year, and from 1996 reach 2000, which is.

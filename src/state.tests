@@ -13,7 +13,7 @@ fn person(role: Role) -> Private<Person> { Private("pine", Person { name: "someo
 fn reservoir(name: Name) -> Private<Reservoir> {
   site = Site {
     dam: Dam { dead_pool: 0, flood_pool_top: 9, turbine_capacity: 1 },
-    kwh_per_acre_foot: 1,
+    rating: :single(1),
     initial_storage: 0,
     record: InflowRecord { first_day: date("1963-01-01"), inflows: List<AcreFeet>.filled(365, 0) },
   }

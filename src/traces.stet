@@ -57,10 +57,17 @@ pub fn inputs(
 // Every cell is a date or a number, so none needs guarding from a spreadsheet.
 fn sheet_of(site: Site, days: [Day]) -> csv.Writer {
   var sheet = csv.Writer.for_programs(',')
-  sheet.write_row([
+  shows_rate = site.rating is :by_storage(_)
+  for heading in [
     "date", "starting_storage", "inflow", "release", "spill", "ending_storage", "target",
     "energy_kwh",
-  ])
+  ] {
+    sheet.write_cell(heading)
+  }
+
+  if shows_rate { sheet.write_cell("kwh_per_acre_foot") }
+  sheet.end_row()
+
   for at, day in days {
     sheet.write_cell("{site.record.date_at(at)}")
     for volume in [
@@ -74,7 +81,8 @@ fn sheet_of(site: Site, days: [Day]) -> csv.Writer {
       sheet.write_cell("{volume}")
     }
 
-    sheet.write_cell("{site.energy_of(day.release)}")
+    sheet.write_cell("{site.energy_on(day)}")
+    if shows_rate { sheet.write_cell("{site.rate_on(day)}") }
     sheet.end_row()
   }
 

@@ -1,6 +1,10 @@
 import tasks
 import server/scenarios { set_disk_fault }
-import ./clients { add_reservoir, await_result, found_utility, sign_up, submit_flat, with_server }
+import ./clients {
+  add_reservoir, add_site, await_result, found_utility, sign_up, submit_flat, with_server,
+}
+import ./samples { pine_lake, table_a, table_of, wet_then_dry }
+import ./water { AcreFeet }
 
 with scenarios
 
@@ -23,6 +27,47 @@ test "a trace has a row for each day of the record" {
     expect lines[51] == "1963-02-20,1000,60,50,10,1000,500,125.00"
     expect lines[366] == "1964-01-01,1000,0,50,0,950,500,125.00"
     expect lines[731] == "1964-12-31,500,0,0,0,500,500,0.00"
+  })
+}
+
+test "with a table, each day is rated by its storage, and the trace shows the rate" {
+  with_server(() => {
+    ann = sign_up("ann")
+    site = Site { ..pine_lake(wet_then_dry()), rating: :by_storage(table_a()) }
+    backtest =
+      submit_flat(ann, add_site(ann, found_utility(ann, "Pine PUD"), site), "Half full", 500)
+    done = await_result(ann, backtest)
+    expect done.contains(
+      `"firm_energy_kwh":1248.00,"average_energy_kwh":26187.50,"spill_days":315,`
+    )
+    expect done.json_at("years.0.energy_kwh") == "51127.00"
+    expect done.json_at("years.1.energy_kwh") == "1248.00"
+
+    trace = ann.get("{backtest}/trace.csv")
+    lines = trace.body.lines()
+    expect lines[0]
+      == "date,starting_storage,inflow,release,spill,ending_storage,target,energy_kwh,"
+        + "kwh_per_acre_foot"
+    expect lines[1] == "1963-01-01,500,60,50,0,510,500,107.50,2.15"
+    expect lines[51] == "1963-02-20,1000,60,50,10,1000,500,142.50,2.85"
+    expect lines[366] == "1964-01-01,1000,0,50,0,950,500,141.00,2.82"
+    expect lines[376] == "1964-01-11,500,0,0,0,500,500,0.00,2.14"
+  })
+}
+
+test "a day's mean storage is rounded down before it's rated" {
+  with_server(() => {
+    ann = sign_up("ann")
+    site = Site {
+      ..pine_lake(List<AcreFeet>.filled(365, 51)),
+      initial_storage: 406,
+      rating: :by_storage(table_of([(100, 1), (1_000, 19)])),
+    }
+
+    backtest = submit_flat(ann, add_site(ann, found_utility(ann, "Pine PUD"), site), "Low", 100)
+    _ = await_result(ann, backtest)
+    expect ann.get("{backtest}/trace.csv").body.lines()[1]
+      == "1963-01-01,406,51,50,0,407,100,356.00,7.12"
   })
 }
 

@@ -22,7 +22,7 @@ test "water years run from 1 October, while the curve still runs from 1 January"
   with_server(() => {
     site = Site {
       dam: Dam { dead_pool: 100, flood_pool_top: 1_000, turbine_capacity: 50 },
-      kwh_per_acre_foot: 2.5,
+      rating: :single(2.5),
       initial_storage: 500,
       record: InflowRecord {
         first_day: date("1963-10-01"),
@@ -52,7 +52,9 @@ test "water years run from 1 October, while the curve still runs from 1 January"
 test "the server's result and trace are the slow model's, wherever the record starts" {
   first_day = date(each("1963-10-01", "1964-02-29", "1899-03-31", "1999-12-31"))
   var rng = random.new(u64(first_day.year))
-  (site, targets) = model.draw(edit rng, first_day, 5, each(365, 366))
+  (drawn, targets) = model.draw(edit rng, first_day, 5, each(365, 366))
+  has_table = each(false, true)
+  site = if has_table { model.with_drawn_table(edit rng, drawn) } else { drawn }
   expected = model.replay(site, targets)
 
   with_server(() => {
@@ -74,9 +76,11 @@ test "the server's result and trace are the slow model's, wherever the record st
     rows = trace.body.lines()
     expect rows.size == 1 + expected.days.size
     for at, (on, day) in expected.days {
+      rate = expected.rates[at]
       expect rows[1 + at]
         == "{on},{day.starting_storage},{day.inflow},{day.release},{day.spill},"
-          + "{day.ending_storage},{day.target},{site.kwh_per_acre_foot * day.release}"
+          + "{day.ending_storage},{day.target},{rate * day.release}"
+          + if has_table { ",{rate}" } else { "" }
     }
   })
 }

@@ -1,0 +1,2 @@
+
+2805219393 8733 10 2 4811
