@@ -4,6 +4,7 @@ import json { Json }
 import time { Date }
 import server/http { Accepted, Reply, Request, Response, SignedIn }
 import server/private_rows { Private }
+import server/saved_state { Tx }
 import server/verbs { Verbs }
 import ./access
 import ./curve { Curve, Targets }
@@ -12,7 +13,7 @@ import ./fields
 import ./paging { Page, Wanted }
 import ./replays
 import ./simulation { Outcome }
-import ./state { Backtest, database, Name, standing, State }
+import ./state { Backtest, database, Name, ReservoirKey, standing, State }
 
 pub fn add_routes(edit router: http.Router<Text>) {
   router.write("POST /utilities/:utility/reservoirs/:reservoir/backtests", submit)
@@ -63,20 +64,31 @@ fn submit(
     dam = viewer.reservoir(state, reservoir).site.dam
     fields.check("targets", curve.fits(dam), "must all be from dead_pool to flood_pool_top")
 
-    id = tx.new_id()
-    submitter = tx.members.get(tx.user_id) else panic("a caller is a member")
-    backtest = Backtest {
-      name: new.name,
-      submitter: submitter.id,
-      submitter_name: submitter.name,
-      submitted_at: tx.now,
-      curve,
-    }
-
-    state.backtests.insert((utility, reservoir, id), Private(utility, backtest))
-    replays.add(edit tx, (utility, reservoir, id))
-    Accepted(summary_of(id, backtest, none)).respond()
+    Accepted(add(edit state, edit tx, (utility, reservoir), new.name, curve)).respond()
   })
+}
+
+// Stores a curve as the caller's, and queues its replay.
+pub fn add(
+  edit state: State,
+  edit tx: Tx,
+  reservoir: ReservoirKey,
+  name: Name,
+  curve: Curve,
+) -> Summary {
+  key = (reservoir.0, reservoir.1, tx.new_id())
+  submitter = tx.members.get(tx.user_id) else panic("a caller is a member")
+  backtest = Backtest {
+    name,
+    submitter: submitter.id,
+    submitter_name: submitter.name,
+    submitted_at: tx.now,
+    curve,
+  }
+
+  state.backtests.insert(key, Private(key.0, backtest))
+  replays.add(edit tx, key)
+  summary_of(key.2, backtest, none)
 }
 
 pub data Year { first_day: Date, energy_kwh: Kwh }

@@ -1,6 +1,6 @@
 import server/scenarios
 import ./clients {
-  add_person, add_reservoir, add_site, await_result, flat_curve, found_utility, sign_up,
+  add_person, add_reservoir, add_site, await_result, column, flat_curve, found_utility, sign_up,
   submit_flat, with_server,
 }
 import ./samples { pine_lake }
@@ -70,10 +70,6 @@ test "a curve has to cover the year, and stay from the dead pool to the flood-po
 
     expect ann.post("{pine}/reservoirs/none/backtests", flat_curve("a", 500)).status() == 404
   })
-}
-
-fn column(page: scenarios.Reply, field: Str) -> List<Text> {
-  List.filled_by(page.int_at("items.size"), i => page.text_at("items.{i}.{field}"))
 }
 
 test "candidates are ranked by firm energy and then by spill days, and ties share a rank" {

@@ -80,6 +80,15 @@ pub fn add_site(planner: TestClient, utility: Str, site: Site, name: Str = "Pine
   "{utility}/reservoirs/{stored.text_at("id")}"
 }
 
+pub fn copy_body(name: Str, rating: Rating) -> Text { name_and_rating(name, rating).finish() }
+
+// Returns the copy's path.
+pub fn add_copy(planner: TestClient, original: Str, name: Str, rating: Rating) -> Text {
+  reply = planner.post("{original}/copies", copy_body(name, rating))
+  expect reply.status() == 201
+  "{original.cut_last('/').0}/{reply.text_at("id")}"
+}
+
 // The body for a curve that has one target all year.
 pub fn flat_curve(name: Str, target: Int) -> Text {
   json.object().put("name", name).put("targets", List.filled(365, target)).finish()
@@ -95,4 +104,9 @@ pub fn submit_flat(planner: TestClient, reservoir: Str, name: Str, target: Int) 
 pub fn await_result(planner: TestClient, backtest: Str) -> Reply {
   expect becomes_true(2m, () => planner.get(backtest).text_at("status") == "done")
   planner.get(backtest)
+}
+
+// One field of each item in a list.
+pub fn column(page: Reply, field: Str) -> List<Text> {
+  List.filled_by(page.int_at("items.size"), i => page.text_at("items.{i}.{field}"))
 }

@@ -4,8 +4,8 @@ import server/scenarios {
   served_routes, start, stored_rows, wait,
 }
 import ./clients {
-  add_person, add_reservoir, await_result, flat_curve, found_utility, log_in, sample_reservoir,
-  sign_up, submit_flat, with_server,
+  add_person, add_reservoir, await_result, copy_body, flat_curve, found_utility, log_in,
+  sample_reservoir, sign_up, submit_flat, with_server,
 }
 import ./main
 
@@ -55,6 +55,7 @@ test "with neither the code nor a place, no request stores more than an account 
       `{"role":"admin"}`,
       sample_reservoir("Lake"),
       flat_curve("a", 500),
+      copy_body("Copy", :single(1)),
     ]
 
     before = rows_beyond_accounts()

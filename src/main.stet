@@ -13,6 +13,7 @@ import server/saved_state
 import ./access
 import ./accounts
 import ./backtests
+import ./copies
 import ./founding
 import ./privacy
 import ./replays
@@ -35,6 +36,7 @@ fn add_routes(edit router: http.Router<Text>) {
   utilities.add_routes(edit router)
   reservoirs.add_routes(edit router)
   backtests.add_routes(edit router)
+  copies.add_routes(edit router)
   traces.add_routes(edit router)
   replays.run_in_background(edit router)
   router.health("/healthz", () => true)

@@ -3,9 +3,10 @@ import server/access_test { Customer }
 import server/request_search
 import server/scenarios { as_user }
 import ./clients {
-  add_person, add_reservoir, add_site, await_result, submit_flat, found_utility, log_in,
-  password_change, sign_up, with_server,
+  add_copy, add_person, add_site, await_result, submit_flat, found_utility, log_in, password_change,
+  sign_up, with_server,
 }
+import ./energy { Rating }
 import ./samples { pine_lake, table_a, wet_then_dry }
 import ./simulation { Site }
 
@@ -33,13 +34,12 @@ fn set_up_customer(name: Str) -> Customer {
       .with_login(renewed.post("/password", password_change(passwords[at], passwords[at + 1])))
   }
 
-  rated = Site { ..pine_lake(wet_then_dry()), rating: :by_storage(table_a()) }
-  lakes = [
-    add_reservoir(admin, utility, "{name} lake"),
-    add_site(admin, utility, rated, "{name} pond"),
-  ]
-  for lake in lakes {
+  ratings: List<Rating> = [:single(2.5), :by_storage(table_a())]
+  for rating in ratings {
+    lake = add_site(admin, utility, Site { ..pine_lake(wet_then_dry()), rating }, "{name} lake")
     _ = await_result(admin, submit_flat(admin, lake, "{name} curve", 500))
+    copied = "{add_copy(admin, lake, "{name} copy", rating)}/backtests"
+    _ = await_result(admin, "{copied}/{admin.get(copied).text_at("items.0.id")}")
   }
 
   Customer {
@@ -69,5 +69,6 @@ test "each route keeps utilities apart" {
 }
 
 test "no sequence of requests breaks a rule or causes a panic" (seed: request_search.Seed) {
+  set_time_limit(5m)
   request_search.run(with_server, seed, set_up_customer)
 }

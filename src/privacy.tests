@@ -3,9 +3,10 @@
 // part of a path, which is too many requests for paths with three ids.
 import server/scenarios { Reply, TestClient, anonymous, served_routes }
 import ./clients {
-  add_person, add_reservoir, await_result, flat_curve, found_utility, sample_reservoir, sign_up,
-  submit_flat, with_server,
+  add_person, add_reservoir, await_result, copy_body, flat_curve, found_utility, sample_reservoir,
+  sign_up, submit_flat, with_server,
 }
+import ./samples { table_of }
 
 with scenarios
 
@@ -65,6 +66,8 @@ fn ask_everything(client: TestClient, own: Known, other: Known) -> List<Text> {
     sample_reservoir("Lake"),
     flat_curve("a", 500),
     flat_curve("a", 0),
+    copy_body("Copy", :single(1)),
+    copy_body("Copy", :by_storage(table_of([(0, 1), (1, 1)]))),  // This is too short for any lake.
   ]
 
   var replies = List<Text>()
@@ -156,6 +159,7 @@ test "a repeated write depends on my place in its own utility, and in no other" 
       ("DELETE", "{pine}/people/bo", ""),
       ("POST", "{pine}/reservoirs", sample_reservoir("Lake")),
       ("DELETE", pond, ""),
+      ("POST", "{lake}/copies", copy_body("Copy", :single(1))),
       ("POST", "{lake}/backtests", flat_curve("a", 500)),
       ("DELETE", submit_flat(ann, lake, "b", 500), ""),
     ]

@@ -39,14 +39,14 @@ fn RatingFields.new(rating: Rating) -> RatingFields {
 }
 
 // Call this before looking for the utility, since a malformed request gets 400 from anyone.
-fn RatingFields.chosen(self) -> Rating {
+pub fn RatingFields.chosen(self) -> Rating {
   points = @energy_table
     else return :single(error.check_field("kwh_per_acre_foot", @kwh_per_acre_foot, "is needed"))
   fields.check("energy_table", @kwh_per_acre_foot is none, "can't be sent with kwh_per_acre_foot")
   :by_storage(points)
 }
 
-fn check_covers(rating: Rating, dam: Dam) {
+pub fn check_covers(rating: Rating, dam: Dam) {
   fields.check("energy_table", rating.covers(dam), "must reach from dead_pool to flood_pool_top")
 }
 
@@ -99,7 +99,7 @@ pub data ReservoirView is Json {
   years: Int,
 }
 
-fn view_of(id: Str, reservoir: Reservoir) -> ReservoirView {
+pub fn view_of(id: Str, reservoir: Reservoir) -> ReservoirView {
   site = reservoir.site
   ReservoirView {
     id,

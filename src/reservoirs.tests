@@ -70,6 +70,10 @@ fn rate_pine_lake(planner: TestClient, utility: Str, rating: Str) -> scenarios.R
   planner.post("{utility}/reservoirs", sample_reservoir("Pine Lake").replace(pine_rate, rating))
 }
 
+fn copy_with(planner: TestClient, lake: Str, rating: Str) -> scenarios.Reply {
+  planner.post("{lake}/copies", "\{\"name\":\"Copy\"{rating}}")
+}
+
 test "a reservoir is shown with its table, and no rate beside it" {
   with_server(() => {
     ann = sign_up("ann")
@@ -90,7 +94,7 @@ test "a reservoir is shown with its table, and no rate beside it" {
   })
 }
 
-test "a faulty rating is refused, with the field at fault" {
+test "a faulty rating is refused with the field at fault, for a new reservoir or a copy" {
   with_server(() => {
     ann = sign_up("ann")
     pine = found_utility(ann, "Pine PUD")
@@ -115,10 +119,13 @@ test "a faulty rating is refused, with the field at fault" {
       (pine_rate + `,"energy_tables":[]`, "energy_tables"),
     ]
 
+    lake = add_reservoir(ann, pine, "Pine Lake")
+    _ = await_result(ann, submit_flat(ann, lake, "Half full", 500))
     before = stored_rows()
     for (rating, field) in faults {
-      reply = rate_pine_lake(ann, pine, rating)
-      expect (rating, reply.status(), reply.text_at("field")) == (rating, 400, field)
+      for reply in [rate_pine_lake(ann, pine, rating), copy_with(ann, lake, rating)] {
+        expect (rating, reply.status(), reply.text_at("field")) == (rating, 400, field)
+      }
     }
 
     expect stored_rows() == before
@@ -128,7 +135,10 @@ test "a faulty rating is refused, with the field at fault" {
 test "a missing rating gets the same 400 as any missing field, even from an outsider" {
   with_server(() => {
     (ann, eve) = (sign_up("ann"), sign_up("eve"))
-    expect rate_pine_lake(each(ann, eve), found_utility(ann, "Pine PUD"), "").body
+    (pine, sender) = (found_utility(ann, "Pine PUD"), each(ann, eve))
+    refused = rate_pine_lake(sender, pine, "")
+    expect copy_with(sender, add_reservoir(ann, pine, "Pine Lake"), "").body == refused.body
+    expect refused.body
       == `{"error":"bad_request","message":"kwh_per_acre_foot: is needed","field":"kwh_per_acre_foot"}`
   })
 }

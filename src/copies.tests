@@ -1,0 +1,129 @@
+import server/scenarios { TestClient, becomes_true, kill, start, stored_rows, wait }
+import ./clients {
+  add_copy, add_person, add_site, await_result, column, copy_body, found_utility, sign_up,
+  submit_flat, with_server,
+}
+import ./energy { Rating }
+import ./samples { pine_lake, table_a }
+import ./water { AcreFeet }
+
+with scenarios
+
+fn by_table_a() -> Rating { :by_storage(table_a()) }
+
+// Stores a lake that never spills, with three finished curves that tie at its single rate.
+fn add_cedar_lake(planner: TestClient, utility: Str) -> Text {
+  site = pine_lake(List<AcreFeet>.filled(365, 20) + List<AcreFeet>.filled(366, 10))
+  lake = add_site(planner, utility, site, "Cedar Lake")
+  for (name, target) in [("Low", 100), ("Mid", 500), ("High", 900)] {
+    _ = await_result(planner, submit_flat(planner, lake, name, target))
+  }
+
+  lake
+}
+
+// Waits for every backtest, and returns the rank, name, firm and average energy and spill days of
+// each.
+fn standings(planner: TestClient, lake: Str) -> List<Text> {
+  expect becomes_true(2m, () => not planner.get("{lake}/backtests").contains("queued"))
+  page = planner.get("{lake}/ranking")
+  shown = ["rank", "name", "firm_energy_kwh", "average_energy_kwh", "spill_days"]
+  List.filled_by(
+    page.int_at("items.size"),
+    at => shown.map(field => page.text_at("items.{at}.{field}")).join(" "),
+  )
+}
+
+const at_single_rate: List<Text> = [
+  "1 Low 9150.00 14200.00 0",
+  "1 Mid 9150.00 13700.00 0",
+  "1 High 9150.00 13200.00 0",
+]
+
+const at_table_a: List<Text> = [
+  "1 High 9918.60 14308.80 0",
+  "2 Mid 7832.40 11727.20 0",
+  "3 Low 4575.00 7260.65 0",
+]
+
+// Each backtest's trace, newest first.
+fn traces_of(planner: TestClient, lake: Str) -> List<Text> {
+  column(planner.get("{lake}/backtests"), "id").map(id => {
+    trace = planner.get("{lake}/backtests/{id}/trace.csv")
+    expect trace.status() == 200
+    copy trace.body
+  })
+}
+
+test "a copy has the original's curves as the caller's, and ranks them by its own rating" {
+  with_server(() => {
+    ann = sign_up("ann")
+    pine = found_utility(ann, "Pine PUD")
+    bo = add_person(ann, pine, "bo", "planner")
+    cedar = add_cedar_lake(ann, pine)
+    expect standings(ann, cedar) == at_single_rate
+    (originals, traces) = (ann.get("{cedar}/backtests"), traces_of(ann, cedar))
+
+    wait(1h)
+    made = bo.post("{cedar}/copies", copy_body("Cedar by head", by_table_a()))
+    copied = "{pine}/reservoirs/{made.text_at("id")}"
+    expect made.status() == 201 and made.body == ann.get(copied).body
+    expect made.body.ends_with(
+      `"name":"Cedar by head","dead_pool":100,"flood_pool_top":1000,"turbine_capacity":50,`
+        + "\"energy_table\":{json.encode(table_a())},"
+        + `"initial_storage":500,"first_day":"1963-01-01","years":2}`
+    )
+
+    listed = bo.get("{copied}/backtests")
+    expect column(listed, "name") == ["High", "Mid", "Low"]
+    expect column(listed, "submitted_by") == ["bo", "bo", "bo"]
+    expect column(listed, "id").all(id => not originals.contains(id))
+    for at in 0..3 { expect listed.is_time_near("items.{at}.submitted_at", 0s) }
+
+    expect standings(bo, copied) == at_table_a
+    expect standings(ann, cedar) == at_single_rate
+    expect ann.get("{cedar}/backtests").body == originals.body and traces_of(ann, cedar) == traces
+  })
+}
+
+test "a copy is made once under its key, outlasts its original, and can be copied" {
+  with_server(() => {
+    ann = sign_up("ann")
+    pine = found_utility(ann, "Pine PUD")
+    bo = add_person(ann, pine, "bo", "planner").with_header("idempotency-key", "1")
+    cedar = add_cedar_lake(ann, pine)
+    copied = add_copy(bo, cedar, "Copy", by_table_a())
+    expect add_copy(bo, cedar, "Copy", by_table_a()) == copied
+    eve = sign_up("eve").with_header("idempotency-key", "1")
+    expect eve.post("{cedar}/copies", copy_body("Copy", by_table_a())).status() == 404
+    expect stored_rows("reservoirs").size == 2 and stored_rows("backtests").size == 6
+
+    expect standings(ann, copied) == at_table_a
+    (cedar_traces, copied_traces) = (traces_of(ann, cedar), traces_of(ann, copied))
+    expect ann.delete(cedar).status() == 204
+    kill()
+    start([])
+    expect standings(ann, copied) == at_table_a and traces_of(ann, copied) == copied_traces
+    expect ann.post("{cedar}/copies", copy_body("Copy", by_table_a())).status() == 404
+
+    again = add_copy(ann, copied, "Cedar again", :single(2.5))
+    expect standings(ann, again) == at_single_rate and traces_of(ann, again) == cedar_traces
+    expect cedar_traces.all(trace => trace.lines().all(line => line.count(",") == 7))
+  })
+}
+
+test "a curve that's added to or deleted from one doesn't touch the other" {
+  with_server(() => {
+    ann = sign_up("ann")
+    cedar = add_cedar_lake(ann, found_utility(ann, "Pine PUD"))
+    copied = add_copy(ann, cedar, "Copy", :single(2.5))
+    (changed, other) = each((cedar, copied), (copied, cedar))
+
+    newest = ann.get("{changed}/backtests").text_at("items.0.id")
+    expect ann.delete("{changed}/backtests/{newest}").status() == 204
+    _ = await_result(ann, submit_flat(ann, changed, "Extra", 300))
+    expect standings(ann, other) == at_single_rate
+    expect ann.delete(changed).status() == 204
+    expect standings(ann, other) == at_single_rate
+  })
+}
