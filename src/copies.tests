@@ -1,10 +1,13 @@
+import random
+import tasks
 import server/scenarios { TestClient, becomes_true, kill, start, stored_rows, wait }
 import ./clients {
-  add_copy, add_person, add_site, await_result, column, copy_body, found_utility, sign_up,
-  submit_flat, with_server,
+  add_copy, add_person, add_reservoir, flat_curve, add_site, await_result, column, copy_body,
+  found_utility, sign_up, submit_flat, with_server,
 }
 import ./energy { Rating }
-import ./samples { pine_lake, table_a }
+import ./model
+import ./samples { date, pine_lake, table_a }
 import ./water { AcreFeet }
 
 with scenarios
@@ -125,5 +128,90 @@ test "a curve that's added to or deleted from one doesn't touch the other" {
     expect standings(ann, other) == at_single_rate
     expect ann.delete(changed).status() == 204
     expect standings(ann, other) == at_single_rate
+  })
+}
+
+// The first seven columns of each row, which are all but the energy and its rate.
+fn water_in(trace: Str) -> List<Text> {
+  trace.lines().map(line => line.split(',').list()[..7].join(","))
+}
+
+test "a curve moves the same water on a copy as on the original" {
+  var rng = random.new(u64(each(1, 2, 3)))
+  (site, targets) = model.draw(edit rng, date("1963-10-01"), 2, 366)
+  rating = Rating.by_storage(model.draw_table(edit rng, site.dam))
+  with_server(() => {
+    ann = sign_up("ann")
+    lake = add_site(ann, found_utility(ann, "Pine PUD"), site)
+    curve = json.object().put("name", "Seasonal").put("targets", targets).finish()
+    expect ann.post("{lake}/backtests", curve).status() == 202
+    copied = add_copy(ann, lake, "Copy", rating)
+
+    wait(1s)
+    expect water_in(traces_of(ann, copied)[0]) == water_in(traces_of(ann, lake)[0])
+  })
+}
+
+// This runs many times, with a crash, a power loss or a disk fault at each write in turn.
+test "whatever fails, a copy has all of its curves or isn't there, and a retry makes no second" {
+  set_time_limit(5m)
+  with_server(() => {
+    ann = sign_up("ann")
+    cedar = add_cedar_lake(ann, found_utility(ann, "Pine PUD"))
+    (traces, retrying) = (traces_of(ann, cedar), ann.with_header("idempotency-key", "1"))
+    reply = simulate(() => {
+      sent = retrying.post("{cedar}/copies", copy_body("Copy", by_table_a()))
+      wait(1s)  // so that the faults reach the replays too
+      sent
+    })
+
+    stored = (stored_rows("reservoirs").size, stored_rows("backtests").size)
+    expect stored == (2, 6) or (stored == (1, 3) and reply.end is not :status(201))
+
+    expect standings(ann, add_copy(retrying, cedar, "Copy", by_table_a())) == at_table_a
+    expect stored_rows("reservoirs").size == 2 and stored_rows("backtests").size == 6
+    expect standings(ann, cedar) == at_single_rate and traces_of(ann, cedar) == traces
+  })
+}
+
+test "a copy has the curves of one moment, while others submit to the original and delete it" {
+  with_server(() => {
+    ann = sign_up("ann")
+    pine = found_utility(ann, "Pine PUD")
+    (bo, cy) = (add_person(ann, pine, "bo", "planner"), add_person(ann, pine, "cy", "planner"))
+    cedar = add_cedar_lake(ann, pine)
+    (made, submitted, deleted) = simulate(
+      only: [],
+      () => tasks.all(
+        () => bo.post("{cedar}/copies", copy_body("Copy", by_table_a())),
+        () => cy.post("{cedar}/backtests", flat_curve("Extra", 100)),
+        () => ann.delete(cedar),
+      ),
+    )
+
+    expect deleted.status() == 204
+    if made.status() == 404 {
+      expect stored_rows("reservoirs").is_empty() and stored_rows("backtests").is_empty()
+    } else {
+      ranked = standings(bo, "{pine}/reservoirs/{made.text_at("id")}")
+      expect ranked == at_table_a
+        or (submitted.status() == 202 and ranked == at_table_a + ["3 Extra 4575.00 7260.65 0"])
+      expect stored_rows("backtests").size == ranked.size
+    }
+  })
+}
+
+test "of two copies at once, only one gets a utility's last reservoir" {
+  with_server(() => {
+    ann = sign_up("ann")
+    pine = found_utility(ann, "Pine PUD")
+    pond = add_reservoir(ann, pine, "Pond")
+    for _ in 0..97 { _ = add_copy(ann, pond, "Empty", :single(1)) }
+    cedar = add_cedar_lake(ann, pine)
+
+    replies = tasks.map_index(2, _ => ann.post("{cedar}/copies", copy_body("Copy", :single(1))))
+    expect replies.map(reply => reply.status()).sorted() == [201, 409]
+    expect replies.any(reply => reply.contains("at most 100 reservoirs"))
+    expect stored_rows("reservoirs").size == 100 and stored_rows("backtests").size == 6
   })
 }

@@ -5,8 +5,8 @@ import server/scenarios {
   stored_rows, wait,
 }
 import ./clients {
-  add_person, submit_flat, add_reservoir, await_result, flat_curve, found_utility, password_change,
-  sign_up, with_server,
+  add_copy, add_person, copy_body, submit_flat, add_reservoir, await_result, flat_curve,
+  found_utility, password_change, sign_up, with_server,
 }
 import ./samples { date }
 
@@ -157,6 +157,50 @@ test "someone who changes their password keeps their place, and their queued cur
     wait(20s)
     expect count_done(renewed, lake) == 3
     expect renewed.delete(backtests[0]).status() == 204  // A planner may only delete their own.
+  })
+}
+
+test "a copy's curves, even queued ones, are a sweep of the caller's that holds up nobody else"
+    with scenarios, Simulator = SlowSimulator {} {
+  with_server(() => {
+    ann = sign_up("ann")
+    pine = found_utility(ann, "Pine PUD")
+    lake = add_reservoir(ann, pine, "Pine Lake")
+    (bo, cy) = (add_person(ann, pine, "bo", "planner"), add_person(ann, pine, "cy", "planner"))
+    for i in 0..6 { _ = submit_flat(ann, lake, "{i}", 500) }
+    wait(35s)
+    expect count_done(ann, lake) == 3
+    copied = add_copy(bo, lake, "Copy", :single(1))
+
+    wait(26s)
+    expect count_done(ann, lake) == 6
+    singles = [submit_flat(ann, lake, "mine", 500), submit_flat(cy, copied, "mine", 500)]
+    expect becomes_true(15s, () => singles.all(it => ann.get(it).text_at("status") == "done"))
+    expect count_done(bo, copied) < 5
+    expect becomes_true(1m, () => count_done(bo, copied) == 7)
+  })
+}
+
+test "a copy that would pass the limit on backtests or on waiting replays is refused whole"
+    with scenarios, Simulator = SlowSimulator {} {
+  set_time_limit(5m)
+  with_server(() => {
+    ann = sign_up("ann")
+    pine = found_utility(ann, "Pine PUD")
+    lake = add_reservoir(ann, pine, "Pine Lake")
+    bo = add_person(ann, pine, "bo", "planner")
+    _ = tasks.map_index(200, i => submit_flat(ann, lake, "{i}", 500))
+    copies = List.filled_by(49, _ => add_copy(bo, lake, "Copy", :single(1)))
+    too_many = bo.post("{lake}/copies", copy_body("Copy", :single(1)))
+    expect too_many.status() == 409 and too_many.contains("at most 10,000 backtests")
+
+    // Deleting makes room for backtests, but their replays are still waiting.
+    for doomed in copies[47..] { expect ann.delete(doomed).status() == 204 }
+    _ = submit_flat(bo, lake, "one more", 500)
+    busy = bo.post("{lake}/copies", copy_body("Copy", :single(1)))
+    expect busy.status() == 429 and busy.text_at("error") == "too_many_queued"
+    expect stored_rows("reservoirs").size == 48 and stored_rows("backtests").size == 9_601
+    _ = add_copy(ann, lake, "Copy", :single(1))
   })
 }
 
