@@ -1,6 +1,6 @@
 // Runs the built server on the longest record, with the largest numbers. A sweep is cut off by a
 // kill, and has to finish afterward. Then the winner's trace is checked against the spec, row by
-// row.
+// row. Last comes a table, with the most energy that a record can give.
 import csv
 import exec
 import json { Json }
@@ -15,7 +15,8 @@ type Kwh = Decimal(2)
 
 data Joined is Json { token: Text }
 data Saved is Json { id: Text }
-data Ranked is Json { id: Text, firm_energy_kwh: Kwh, spill_days: Int }
+data Ranked is Json { id: Text, firm_energy_kwh: Kwh, average_energy_kwh: Kwh, spill_days: Int }
+data Point is Json { storage: Int, kwh_per_acre_foot: Kwh }
 data Ranking is Json { items: List<Ranked> }
 
 data Row is csv.Csv {
@@ -61,10 +62,10 @@ fn curve_body(number: Int) -> Text {
   json.object().put("name", "curve {number}").put("targets", targets).finish()
 }
 
-fn await_ranking(api: web.Client, reservoir: Url) -> List<Ranked> {
+fn await_ranking(api: web.Client, reservoir: Url, size: Int) -> List<Ranked> {
   for _ in 0..600 {
     ranked = api.get_json<Ranking>("{reservoir}/ranking?limit=200").items
-    if ranked.size == sweep_size { return ranked }
+    if ranked.size == size { return ranked }
     _ = tasks.sleep(100ms)
   }
 
@@ -91,6 +92,35 @@ fn check_trace(rows: [Row], inflows: [Int], reported: Ranked) {
   if rows.count(row => row.spill > 0) != reported.spill_days { panic("the spill days are wrong") }
 }
 
+// The years of this record add up to more than 64 bits hold.
+fn check_largest_table(api: web.Client, utility: Str) {
+  points = [
+    Point { storage: 0, kwh_per_acre_foot: 0.01 },
+    Point { storage: top, kwh_per_acre_foot: 10_000 },
+  ]
+  body = json.object()
+    .put("name", "Largest table")
+    .put("dead_pool", 0)
+    .put("flood_pool_top", top)
+    .put("turbine_capacity", top)
+    .put("energy_table", points)
+    .put("initial_storage", top - 1)
+    .put("first_day", "1801-01-01")
+    .put("inflows", List.filled(day_count, top))
+  id = api.post_json<Saved>("/utilities/{utility}/reservoirs", body.finish()).id
+  reservoir: Url = "/utilities/{utility}/reservoirs/{id}"
+  curve = json.object().put("name", "Full").put("targets", List.filled(365, top - 1))
+  _ = api.post_json<Saved>("{reservoir}/backtests", curve.finish())
+
+  done = await_ranking(api, reservoir, 1)[0]
+  if done.firm_energy_kwh != 3_649_996_350_000_000 { panic("the firm energy is wrong") }
+  if done.average_energy_kwh != 3_652_446_347_550_000 { panic("the average energy is wrong") }
+
+  trace = api.get("{reservoir}/backtests/{done.id}/trace.csv")
+  rated = trace.text().lines().count(line => line.ends_with(",9999990000000.00,9999.99"))
+  if rated != day_count { panic("a day's rate is wrong") }
+}
+
 fn main() {
   url = settings.url("URL") else panic("URL isn't set")
   var api = web.Client { site: web.site(url) }, server = start(), rng = random.new(1)
@@ -107,13 +137,14 @@ fn main() {
 
   _ = exec.stop(server, :kill, 0s)
   server = start()
-  ranked = await_ranking(api, reservoir)
+  ranked = await_ranking(api, reservoir, sweep_size)
   if not ranked.map(it => (-it.firm_energy_kwh.units, it.spill_days)).is_sorted() {
     panic("the ranking is out of order")
   }
 
   trace = api.get("{reservoir}/backtests/{ranked[0].id}/trace.csv")
   check_trace(csv.decode<Row>(trace.text(), ','), inflows, ranked[0])
+  check_largest_table(api, utility)
 
   // On Windows, :term is a kill.
   stopped = exec.stop(server, :term, 10s)

@@ -7,9 +7,11 @@ import io
 import json { Json }
 import settings
 import sha256
+import tasks
 import web
 
 data Joined is Json { token: Text }
+data Saved is Json { id: Text }
 
 const old_files = embed "old_data/"
 const utility = "06647ae92f64e8bc64f4c61a72feaf2d"
@@ -41,6 +43,19 @@ fn check_unchanged(api: web.Client, lake: Url) {
   if codec.hex(sha256.sha256(trace.text())) != digest { panic("the trace has changed") }
 }
 
+fn check_copy(api: web.Client, lake: Url) {
+  body: Text = `{"name":"By head","energy_table":[{"storage":0,"kwh_per_acre_foot":1},`
+    + `{"storage":400,"kwh_per_acre_foot":2},{"storage":1100,"kwh_per_acre_foot":3}]}`
+  id = api.post_json<Saved>("{lake}/copies", body).id
+  wanted = `"firm_energy_kwh":1248.00,"average_energy_kwh":26187.50,"spill_days":315}`
+  for _ in 0..600 {
+    if api.get("/utilities/{utility}/reservoirs/{id}/ranking").text().contains(wanted) { return }
+    _ = tasks.sleep(100ms)
+  }
+
+  panic("the copy didn't get its result")
+}
+
 fn main() {
   io.make_folders("data")
   for (name, contents) in old_files { io.save("data/{name}", contents) }
@@ -52,6 +67,7 @@ fn main() {
 
   lake: Url = "/utilities/{utility}/reservoirs/{reservoir}"
   check_unchanged(api, lake)
+  check_copy(api, lake)
 
   _ = exec.stop(server, :kill, 0s)
   server = start()
