@@ -44,6 +44,8 @@ fn admit(state: State, utility: Str, member: Str) -> Viewer {
   Viewer { reader, member, role: open_row(reader, stored).role }
 }
 
+pub spec fn Viewer.is_of(self, utility: Str) -> Bool { @reader.owner == utility }
+
 // Opens a row that was found under the viewer's utility.
 pub fn Viewer.open<T>(self, stored: Private<T>) -> read T {
   claim stored.owner == @reader.owner

@@ -14,6 +14,7 @@ import ./paging { Page, Wanted }
 import ./replays
 import ./simulation { Outcome }
 import ./state { Backtest, database, Name, ReservoirKey, standing, State }
+import ./valid
 
 pub fn add_routes(edit router: http.Router<Text>) {
   router.write("POST /utilities/:utility/reservoirs/:reservoir/backtests", submit)
@@ -76,6 +77,20 @@ pub fn add(
   name: Name,
   curve: Curve,
 ) -> Summary {
+  claim if succeeds {
+    added = (reservoir.0, reservoir.1, result.id)
+    (old state).backtests.row(added) is none
+      and state.backtests.differs_only_at((old state).backtests, added)
+      and valid.held(state.backtests.row(added), reservoir.0) is some(stored)
+      and stored.name == name
+      and stored.curve == curve
+  }
+
+  claim if succeeds {
+    state.backtests.count_in(:under(reservoir))
+      == (old state).backtests.count_in(:under(reservoir)) + 1
+  }
+
   key = (reservoir.0, reservoir.1, tx.new_id())
   submitter = tx.members.get(tx.user_id) else panic("a caller is a member")
   backtest = Backtest {

@@ -34,15 +34,35 @@ pub SiteV1 is store.Row
 
 // A day is rated at its mean storage, rounded down.
 pub fn Site.rate_on(self, day: Day) -> KwhPerAcreFoot {
-  require @dam.holds(day.starting_storage), @dam.holds(day.ending_storage)
+  require day.is_within(@dam)
+  claim never panics
+  claim every mean: AcreFeet {
+    if 0 <= day.starting_storage + day.ending_storage - 2 * mean <= 1 {
+      result == @rating.rate_at(mean)
+    }
+  }
 
   @rating.rate_at((day.starting_storage + day.ending_storage) / 2)
 }
 
-pub fn Site.energy_on(self, day: Day) -> Kwh {
-  require @dam.holds(day.starting_storage), @dam.holds(day.ending_storage)
+// The most is the largest release at the highest rate.
+pub type DayKwh = Kwh where 0 <= it <= 10_000_000_000_000
+
+pub fn Site.energy_on(self, day: Day) -> DayKwh {
+  require day.is_within(@dam)
+  claim never panics
+  claim result.units == day.release * @rate_on(day).units
 
   @rate_on(day) * day.release
+}
+
+fn Site.energy_in(self, year: [Day]) -> Kwh {
+  require year.size <= 366, year.all(day => day.is_within(@dam))
+  claim never panics
+  claim terminates
+  claim result.units == year.sum(day => @energy_on(day).units)
+
+  year.sum(day => @energy_on(day))
 }
 
 // Whether the day at this position keeps every rule, and takes up where the one before left off.
@@ -64,6 +84,7 @@ pub fn trace(site: Site, curve: Curve) -> List<Day> {
   claim terminates
   claim result.size == site.record.inflows.size
   claim every at in 0..result.size { is_right(site, curve, result, at) }
+  claim result.all(day => day.is_within(site.dam))
 
   // Over the whole record, all the water is either let out or still there.
   claim site.initial_storage + site.record.inflows.sum()
@@ -83,6 +104,31 @@ pub fn trace(site: Site, curve: Curve) -> List<Day> {
   days
 }
 
+// How energy is rated never moves any water.
+pub proof fn rating_moves_no_water(site: Site, other: Site, curve: Curve) {
+  require curve.fits(site.dam)
+  require other.dam == site.dam,
+    other.initial_storage == site.initial_storage,
+    other.record == site.record
+  claim trace(other, curve) == trace(site, curve)
+
+  same_days_until(site, other, curve, site.record.inflows.size)
+}
+
+proof fn same_days_until(site: Site, other: Site, curve: Curve, end: Int) {
+  require curve.fits(site.dam), 0 <= end <= site.record.inflows.size
+  require other.dam == site.dam,
+    other.initial_storage == site.initial_storage,
+    other.record == site.record
+  claim every at in 0..end { trace(other, curve)[at] == trace(site, curve)[at] }
+
+  if end > 0 {
+    same_days_until(site, other, curve, end - 1)
+    prove is_right(site, curve, trace(site, curve), end - 1)
+    prove is_right(other, curve, trace(other, curve), end - 1)
+  }
+}
+
 pub data Outcome { firm_energy: Kwh, spill_days: Size, yearly_energy: List<Kwh> }
 
 // The mean of the years, rounded down to a hundredth.
@@ -100,9 +146,7 @@ pub fn Outcome.average_energy(self) -> Kwh {
 
 pub fn summarize(site: Site, days: [Day]) -> Outcome {
   require days.size == site.record.inflows.size
-  require days.all(
-    day => site.dam.holds(day.starting_storage) and site.dam.holds(day.ending_storage)
-  )
+  require days.all(day => day.is_within(site.dam))
   claim never panics
   claim terminates
   claim result.spill_days == days.count(day => day.spill > 0)
@@ -117,8 +161,9 @@ pub fn summarize(site: Site, days: [Day]) -> Outcome {
   claim result.yearly_energy.has(result.firm_energy)
 
   yearly_energy = List<Kwh>.filled_by(site.record.year_count(), year => {
+    proof inflow.years_are_whole(site.record, year)
     in_year = days[site.record.year_start(year)..site.record.year_start(year + 1)]
-    in_year.sum(day => site.energy_on(day))
+    site.energy_in(in_year)
   })
 
   Outcome {

@@ -6,7 +6,7 @@ import ./simulation { Site, summarize, trace }
 import ./state { BacktestKey, State }
 
 // What a row holds, if it's there and belongs to this utility.
-spec fn held<T>(stored: Private<T>?, utility: Str) -> T? {
+pub spec fn held<T>(stored: Private<T>?, utility: Str) -> T? {
   (try stored).read(private_rows.read_as(utility))
 }
 

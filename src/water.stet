@@ -18,6 +18,11 @@ pub data Day {
   ending_storage: AcreFeet,
 }
 
+// Whether the day starts and ends from the dead pool to the flood-pool top.
+pub fn Day.is_within(self, dam: Dam) -> Bool {
+  dam.holds(@starting_storage) and dam.holds(@ending_storage)
+}
+
 pub spec fn Day.balances(self) -> Bool {
   @ending_storage == @starting_storage + @inflow - @release - @spill
 }

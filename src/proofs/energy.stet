@@ -1,0 +1,61 @@
+// Why a table whose neighbors are in order gives rates that are in order.
+part of energy
+
+proof fn points_are_in_order(points: EnergyTable, earlier: Int, later: Int) {
+  require 0 <= earlier <= later < points.size
+  claim earlier == later or points[earlier].storage < points[later].storage
+  claim points[earlier].kwh_per_acre_foot <= points[later].kwh_per_acre_foot
+
+  if earlier < later { points_are_in_order(points, earlier, later - 1) }
+}
+
+proof fn storages_are_in_order(points: EnergyTable) {
+  claim every i in 0..points.size {
+    every j in i + 1..points.size { points[i].storage < points[j].storage }
+  } by {
+    points_are_in_order(points, i, j)
+  }
+}
+
+// A stretch that holds the storage, by the position of its upper point.
+spec fn stretch_of(points: EnergyTable, storage: Int) -> Int {
+  max(points.partition_point(point => point.storage < storage), 1)
+}
+
+proof fn table_never_falls(points: EnergyTable, lower: AcreFeet, higher: AcreFeet) {
+  require points[0].storage <= lower <= higher <= points[points.size - 1].storage
+  claim look_up(points, lower) <= look_up(points, higher)
+
+  (first, second) = (stretch_of(points, lower), stretch_of(points, higher))
+  prove points[first - 1].storage <= lower <= points[first].storage
+  prove points[second - 1].storage <= higher <= points[second].storage
+  if first < second {
+    points_are_in_order(points, first, second - 1)
+  } else if second < first {
+    points_are_in_order(points, second, first - 1)
+  } else {
+    line_never_falls(
+      points[first - 1],
+      points[first],
+      lower,
+      higher,
+      look_up(points, lower),
+      look_up(points, higher),
+    )
+  }
+}
+
+proof fn line_never_falls(
+  low: Point,
+  high: Point,
+  lower: Int,
+  higher: Int,
+  at_lower: Kwh,
+  at_higher: Kwh,
+) {
+  require low.storage < high.storage,
+    low.kwh_per_acre_foot <= high.kwh_per_acre_foot,
+    lower <= higher
+  require is_on_line(low, high, lower, at_lower), is_on_line(low, high, higher, at_higher)
+  claim at_lower <= at_higher
+}
