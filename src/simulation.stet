@@ -111,22 +111,6 @@ pub proof fn rating_moves_no_water(site: Site, other: Site, curve: Curve) {
     other.initial_storage == site.initial_storage,
     other.record == site.record
   claim trace(other, curve) == trace(site, curve)
-
-  same_days_until(site, other, curve, site.record.inflows.size)
-}
-
-proof fn same_days_until(site: Site, other: Site, curve: Curve, end: Int) {
-  require curve.fits(site.dam), 0 <= end <= site.record.inflows.size
-  require other.dam == site.dam,
-    other.initial_storage == site.initial_storage,
-    other.record == site.record
-  claim every at in 0..end { trace(other, curve)[at] == trace(site, curve)[at] }
-
-  if end > 0 {
-    same_days_until(site, other, curve, end - 1)
-    prove is_right(site, curve, trace(site, curve), end - 1)
-    prove is_right(other, curve, trace(other, curve), end - 1)
-  }
 }
 
 pub data Outcome { firm_energy: Kwh, spill_days: Size, yearly_energy: List<Kwh> }

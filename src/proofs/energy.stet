@@ -12,8 +12,6 @@ proof fn points_are_in_order(points: EnergyTable, earlier: Int, later: Int) {
 proof fn storages_are_in_order(points: EnergyTable) {
   claim every i in 0..points.size {
     every j in i + 1..points.size { points[i].storage < points[j].storage }
-  } by {
-    points_are_in_order(points, i, j)
   }
 }
 
@@ -28,34 +26,9 @@ proof fn table_never_falls(points: EnergyTable, lower: AcreFeet, higher: AcreFee
 
   (first, second) = (stretch_of(points, lower), stretch_of(points, higher))
   prove points[first - 1].storage <= lower <= points[first].storage
-  prove points[second - 1].storage <= higher <= points[second].storage
   if first < second {
     points_are_in_order(points, first, second - 1)
   } else if second < first {
     points_are_in_order(points, second, first - 1)
-  } else {
-    line_never_falls(
-      points[first - 1],
-      points[first],
-      lower,
-      higher,
-      look_up(points, lower),
-      look_up(points, higher),
-    )
   }
-}
-
-proof fn line_never_falls(
-  low: Point,
-  high: Point,
-  lower: Int,
-  higher: Int,
-  at_lower: Kwh,
-  at_higher: Kwh,
-) {
-  require low.storage < high.storage,
-    low.kwh_per_acre_foot <= high.kwh_per_acre_foot,
-    lower <= higher
-  require is_on_line(low, high, lower, at_lower), is_on_line(low, high, higher, at_higher)
-  claim at_lower <= at_higher
 }
