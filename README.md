@@ -2,8 +2,8 @@
 
 An HTTP service for hydropower planners. A planner submits a rule curve, which is a target storage
 for each day of the year. A background job replays it against the reservoir's daily inflow record,
-and reports its firm energy and spill days. Results are kept, so that planners can rank their
-candidates and download each one's daily trace.
+and reports its firm energy, average energy and spill days. Results are kept, so that planners can
+rank their candidates and download each one's daily trace.
 
 ## Running it
 
@@ -40,9 +40,27 @@ backtest=$lake/backtests/$(call $lake/backtests --json '{
   "name": "Half full", "targets": '"$(python3 -c 'print([500] * 365)')"'}' | field id)
 
 sleep 1
-call $lake/ranking  # "firm_energy_kwh":1250.00,"spill_days":315
+call $lake/ranking  # "firm_energy_kwh":1250.00,"average_energy_kwh":23437.50,"spill_days":315
 call $backtest/trace.csv -o trace.csv
+
+# A copy that rates energy by how full the pool is. It gets all of the lake's curves.
+by_head=$utility/reservoirs/$(call $lake/copies --json '{
+  "name": "Pine Lake by head", "energy_table": [
+    {"storage": 0, "kwh_per_acre_foot": 1},
+    {"storage": 400, "kwh_per_acre_foot": 2},
+    {"storage": 1100, "kwh_per_acre_foot": 3}]}' | field id)
+
+sleep 1
+call $by_head/ranking  # "firm_energy_kwh":1248.00,"average_energy_kwh":26187.50,"spill_days":315
 ```
+
+A new reservoir or a copy takes either `kwh_per_acre_foot` or an `energy_table`. With one rate,
+emptying the pool looks free, so use a table if the head varies. It has 2 to 200 points, whose
+storages rise and whose rates never fall, from the dead pool or below to the flood-pool top or above.
+Each day is rated at its mean storage, on the straight line between two points.
+
+**Back up data/ before you upgrade** from a release without energy tables. Its data opens as it was,
+but that release won't start on it afterward.
 
 ## Routes
 
@@ -62,17 +80,18 @@ can use the routes under it.
 | `POST U/reservoirs` | Stores a reservoir and its inflow record, as above |
 | `GET U/reservoirs`, `GET R` | Show reservoirs, without their inflows |
 | `DELETE R` | Deletes a reservoir and all of its backtests. For admins |
+| `POST R/copies` | Takes a `name` and either kind of rate, and answers 201 with a new reservoir. Each of `R`'s backtests is submitted to it, as yours |
 | `POST R/backtests` | Takes a `name` and 365 or 366 `targets` from 1 January, and answers 202 |
 | `GET R/backtests` | Lists backtests, newest first. Each has a `status` of `queued` or `done` |
 | `GET R/ranking` | Lists those that are done, by most firm energy and then fewest spill days |
 | `GET R/backtests/:id` | Shows one, with its targets and each year's energy |
-| `GET R/backtests/:id/trace.csv` | Downloads each day's storage, inflow, release, spill, target and energy |
+| `GET R/backtests/:id/trace.csv` | Downloads each day's storage, inflow, release, spill, target and energy, and with a table its rate |
 | `DELETE R/backtests/:id` | Deletes one. For admins and its submitter |
 | `GET /healthz` | Says that the server is up |
 
 A list is `{"items": […], "next": …}`. Pass `next` as `?from=` for the following page, and up to 200
-as `?limit=`. An `Idempotency-Key` header makes it safe to send a reservoir or a curve again.
-NOTES.md has the limits, and what was decided where the spec is silent.
+as `?limit=`. An `Idempotency-Key` header makes it safe to send a reservoir, a copy or a curve
+again. NOTES.md has the limits, and what was decided where the spec is silent.
 
 **Check `founded_by` before you upload.** People are added without being asked, and utilities' names
 may repeat. So someone else can put a second "Pine PUD" in your list, and read what you send to it.
@@ -96,8 +115,12 @@ does, and then check your utilities' people for anyone whom they added.
   for its month and day. A curve of 365 gives the leap day 28 February's.
 - Each year starts on an anniversary of `first_day`, and has 365 or 366 days. Together they cover
   the record.
-- A year's energy is its release times the reservoir's rate. Firm energy is the lowest of those, and
-  spill days are the days with any spill.
+- A day's energy is its release times the rate at its mean storage, rounded down to an acre-foot.
+- A table's rate is on the straight line between the two points around that storage, rounded down to
+  a hundredth, and is never outside their rates. A fuller pool never gets a lower one.
+- A year's energy is exactly the sum of its days'. Firm energy is the lowest of those, average energy
+  is their mean, rounded down to a hundredth, and spill days are the days with any spill.
+- Two reservoirs that differ only in their rating give a curve the same storage, release and spill.
 - If the curve fits the dam, the replay ends without a panic. That leaves out running short of
   memory or time.
 
@@ -112,6 +135,10 @@ does, and then check your utilities' people for anyone whom they added.
 
 The first two hold for a store that this release has kept since it was empty. Nothing goes back over
 older rows, but each download checks that its trace adds up to the saved result.
+
+**Proved of copying curves:** if it succeeds, the copy gets as many backtests as the original has.
+Each of the original's has one there with its name and targets, each new one matches one of the
+original's, and no backtest that was stored is changed or lost. The rest of the route is only tested.
 
 **Proved of privacy:**
 
@@ -135,6 +162,9 @@ it's empty, and the limits on utilities, people, reservoirs and backtests.
 
 - A sweep doesn't hold up someone else's run, and utilities take turns however many people each has.
 - An accepted curve gets its result through crashes, disk faults and failed replays.
+- A copy has its original's dam and record, and its curves are in order, the caller's, and replayed
+  like any sweep. It's stored whole or not at all, through crashes, races and limits, and leaves the
+  original's results and traces as they were.
 - A server that's full starts again under the same memory limit, and a record reads back unchanged.
 - Another utility's data changes no rank, count, page or refusal, and uses up none of your limits.
 - Someone who has neither the code nor a place in a utility stores only their account and sign-ins,
@@ -146,6 +176,6 @@ it's empty, and the limits on utilities, people, reservoirs and backtests.
 - The requests, replies and CSV around the simulation, including that valid requests are accepted.
 
 The simulation is also compared with a slow model on every day, both directly and through the server.
-test/largest.stet runs a 200-year record through the built server. saved/ records the types that are
-stored, so that a release can't change them unnoticed. That an earlier release's data gives the same
-results and traces is checked by hand.
+test/largest.stet runs 200-year records through the built server, and test/large_copy.stet a copy of
+4,999 curves. saved/ records the types that are stored, so that a release can't change them unnoticed.
+test/upgrade.stet checks that data from before energy tables gives the same result and trace.
