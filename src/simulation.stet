@@ -62,6 +62,8 @@ fn Site.energy_in(self, year: [Day]) -> Kwh {
   claim terminates
   claim result.units == year.sum(day => @energy_on(day).units)
 
+  // A single rate needs just one product.
+  if @rating is :single(rate) { return rate * year.sum(day => day.release) }
   year.sum(day => @energy_on(day))
 }
 
