@@ -58,6 +58,9 @@ None.
   independent.
 - A copy that would pass a limit is refused whole. If it would pass both the limit on waiting replays
   and another, it gets the 429, as a single curve does.
+- A large copy needs its memory all at once, so it can get 503 or 507 while single curves still fit.
+- Once memory is half full, a reply of over 2,000 bytes, as for a long table, isn't kept. A repeat
+  under its `Idempotency-Key` then gets 409 `already_done`, and stores nothing more.
 - Backtests that tie on firm energy and spill days share a rank, and the earlier one is listed first.
 - A queued backtest's trace gets 409.
 - Each person's curves are replayed one at a time, so their own single run waits for their own
