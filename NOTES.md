@@ -2,7 +2,10 @@
 
 ## Open questions about the spec
 
-None.
+- **What should happen when the pool can't supply the minimum release?** The ticket says to release
+  the minimum every day, but in a drought that would take storage below the dead pool, which SPEC.md
+  and rule 3 forbid. Rule 3 wins, so such a day releases just what's above the dead pool, which may
+  be nothing. Only the trace shows those days. Should a result count them, as it does spill days?
 
 ## Rules that must always hold
 
@@ -10,7 +13,7 @@ None.
    release, minus spill, in whole acre-feet, and the next day starts there.
 2. Water is spilled only when the turbines are at full capacity and the pool would still rise above
    the flood-pool top, and then only the excess.
-3. Storage never falls below the dead pool.
+3. Storage never falls below the dead pool, even to meet a minimum release.
 4. Firm energy is the energy of the worst year, so it's never more than any year's.
 5. Somebody else's sweep of hundreds of curves doesn't hold up my one run.
 6. A curve that was accepted gets its result, even after a crash, and that result never changes.
@@ -31,6 +34,11 @@ None.
     copy as on the original.
 15. A copy is stored with all of its curves or not at all, even through a crash, and the original's
     results and traces stay as they were.
+16. Each day releases at least the reservoir's minimum, or else all that's above the dead pool.
+17. The minimum takes no more water than it needs. A day that ends below its target has released no
+    more than the minimum.
+18. With a minimum of 0, every result and trace is what the curve alone gives, including those that
+    were stored before there were minimums.
 
 ## Other rules
 
@@ -47,15 +55,18 @@ None.
   an acre-foot. Between two points it's on the straight line, rounded down to a hundredth.
 - Average energy is the mean of the years, rounded down to a hundredth. It doesn't affect rank.
 - A day's inflow can be released on the day that it arrives.
+- A minimum release is from 0 to the turbine capacity, and is 0 if it's left out or the reservoir was
+  stored without one. A day releases the larger of that and what the curve asks for, not their sum.
+- A day that falls short of the minimum isn't made up for later.
 - A curve with a target below the dead pool or above the flood-pool top is refused.
 - A curve of 365 targets uses 28 February's on the leap day. One of 366 skips its 60th in other years.
 - A record has 1 to 200 years. If it starts on 29 February, its common years start on the 28th.
 - A volume is at most 1,000,000,000 acre-feet. An energy rate is 0.01 to 10,000 kWh an acre-foot,
   in hundredths.
 - A reservoir can't be edited. To correct or extend its record, add another and submit the curves again.
-- A copy changes only the name and the rating. It gets every backtest that the original has at that
-  moment, queued or done, in the same order, as a new sweep of the caller's. The two are then
-  independent.
+- A copy changes only the name and the rating, so it has the original's minimum release. It gets
+  every backtest that the original has at that moment, queued or done, in the same order, as a new
+  sweep of the caller's. The two are then independent.
 - A copy that would pass a limit is refused whole. If it would pass both the limit on waiting replays
   and another, it gets the 429, as a single curve does.
 - A large copy needs its memory all at once, so it can get 503 or 507 while single curves still fit.
