@@ -1,6 +1,7 @@
-// Runs the built server on old_data/, which the last release without energy tables wrote. In it,
-// ann has README.md's Pine Lake and its "Half full" result. What's expected is what that release
-// sent.
+// Runs the built server on data that earlier releases wrote, and expects what they sent. In each
+// folder, ann has README.md's Pine Lake and its "Half full" result.
+// - old_data/ is from the last release without energy tables.
+// - old_table_data/ is from the last without a minimum release, and also has a copy with a table.
 import codec
 import exec
 import io
@@ -12,11 +13,43 @@ import web
 
 data Joined is Json { token: Text }
 data Saved is Json { id: Text }
+data Ranking is Json { items: List<Saved> }
 
 const old_files = embed "old_data/"
-const utility = "06647ae92f64e8bc64f4c61a72feaf2d"
-const reservoir = "06647ae92f6cb8ea082cf38c96d648c1"
-const backtest = "06647ae92f70a076bcfec4654c8aeec3"
+const old_table_files = embed "old_table_data/"
+
+// A stored reservoir with one result. `shown` and `ranked` are how its two replies end.
+data Lake { utility: Text, id: Text, shown: Text, ranked: Text, trace_digest: Text }
+
+const pine_dam = `"dead_pool":100,"flood_pool_top":1000,"turbine_capacity":50,`
+const pine_record = `"initial_storage":500,"first_day":"1963-01-01","years":2}`
+
+// The release without tables sent no average.
+fn pine_lake(utility: Str, id: Str, submitted_at: Str) -> Lake {
+  Lake {
+    utility,
+    id,
+    shown: `"name":"Pine Lake",` + pine_dam + `"kwh_per_acre_foot":2.50,` + pine_record,
+    ranked: "\"submitted_at\":\"{submitted_at}\","
+      + `"status":"done","firm_energy_kwh":1250.00,"average_energy_kwh":23437.50,"spill_days":315}`,
+    trace_digest: "bc8266b7007aab940856e6c18e7e3f3753c656af34b659aa4405f0f5a8d005d0",
+  }
+}
+
+fn copy_by_head(utility: Str, id: Str, submitted_at: Str) -> Lake {
+  points = `"energy_table":[{"storage":0,"kwh_per_acre_foot":1.00},`
+    + `{"storage":400,"kwh_per_acre_foot":2.00},{"storage":1100,"kwh_per_acre_foot":3.00}],`
+  Lake {
+    utility,
+    id,
+    shown: `"name":"Pine Lake by head",` + pine_dam + points + pine_record,
+    ranked: "\"submitted_at\":\"{submitted_at}\","
+      + `"status":"done","firm_energy_kwh":1248.00,"average_energy_kwh":26187.50,"spill_days":315}`,
+    trace_digest: "5afb8f49b522e5d7917b47fd78379a4c44b5b55b058b2df2295c62547bcc8624",
+  }
+}
+
+fn Lake.path(self) -> Url { "/utilities/{@utility}/reservoirs/{@id}" }
 
 // Starts the server, and waits until it says that it's ready.
 fn start() -> exec.Child {
@@ -27,50 +60,76 @@ fn start() -> exec.Child {
   server
 }
 
-fn check_unchanged(api: web.Client, lake: Url) {
-  shown = `{"id":"06647ae92f6cb8ea082cf38c96d648c1","name":"Pine Lake","dead_pool":100,`
-    + `"flood_pool_top":1000,"turbine_capacity":50,"kwh_per_acre_foot":2.50,`
-    + `"initial_storage":500,"first_day":"1963-01-01","years":2}`
-  if api.get(lake).text() != shown { panic("the reservoir has changed") }
+fn check_unchanged(api: web.Client, lake: Lake) {
+  if api.get(lake.path()).text() != "\{\"id\":\"{lake.id}\",{lake.shown}" {
+    panic("the reservoir has changed")
+  }
 
-  // Only the average is new.
-  summary = `"name":"Half full","submitted_by":"ann","submitted_at":"2027-01-07T13:35:21.252Z",`
-    + `"status":"done","firm_energy_kwh":1250.00,"average_energy_kwh":23437.50,"spill_days":315}`
-  if not api.get("{lake}/ranking").text().contains(summary) { panic("the result has changed") }
+  ranking = api.get("{lake.path()}/ranking")
+  if not ranking.text().contains(`"name":"Half full","submitted_by":"ann",` + lake.ranked) {
+    panic("the result has changed")
+  }
 
-  trace = api.get("{lake}/backtests/{backtest}/trace.csv")
-  digest = "bc8266b7007aab940856e6c18e7e3f3753c656af34b659aa4405f0f5a8d005d0"
-  if codec.hex(sha256.sha256(trace.text())) != digest { panic("the trace has changed") }
+  backtest = json.decode<Ranking>(ranking.text()).items[0].id
+  trace = api.get("{lake.path()}/backtests/{backtest}/trace.csv")
+  if codec.hex(sha256.sha256(trace.text())) != lake.trace_digest { panic("the trace has changed") }
 }
 
-fn check_copy(api: web.Client, lake: Url) {
+fn check_copy(api: web.Client, lake: Lake) {
   body: Text = `{"name":"By head","energy_table":[{"storage":0,"kwh_per_acre_foot":1},`
     + `{"storage":400,"kwh_per_acre_foot":2},{"storage":1100,"kwh_per_acre_foot":3}]}`
-  id = api.post_json<Saved>("{lake}/copies", body).id
+  id = api.post_json<Saved>("{lake.path()}/copies", body).id
   wanted = `"firm_energy_kwh":1248.00,"average_energy_kwh":26187.50,"spill_days":315}`
+  ranking: Url = "/utilities/{lake.utility}/reservoirs/{id}/ranking"
   for _ in 0..600 {
-    if api.get("/utilities/{utility}/reservoirs/{id}/ranking").text().contains(wanted) { return }
+    if api.get(ranking).text().contains(wanted) { return }
     _ = tasks.sleep(100ms)
   }
 
   panic("the copy didn't get its result")
 }
 
-fn main() {
-  io.make_folders("data")
-  for (name, contents) in old_files { io.save("data/{name}", contents) }
-
+// Serves what's in data/, and then removes it.
+fn check_upgrade(lakes: [Lake]) {
   url = settings.url("URL") else panic("URL isn't set")
   var api = web.Client { site: web.site(url) }, server = start()
   token = api.post_json<Joined>("/login", `{"name":"ann","password":"ann password"}`).token
   api.auth = web.bearer_from_secret(copy token, url)
 
-  lake: Url = "/utilities/{utility}/reservoirs/{reservoir}"
-  check_unchanged(api, lake)
-  check_copy(api, lake)
+  for lake in lakes {
+    check_unchanged(api, lake)
+    check_copy(api, lake)
+  }
 
   _ = exec.stop(server, :kill, 0s)
   server = start()
-  check_unchanged(api, lake)
+  for lake in lakes { check_unchanged(api, lake) }
   _ = exec.stop(server, :kill, 0s)
+  io.remove_tree("data")
+}
+
+fn check_before_tables() {
+  io.make_folders("data")
+  for (name, contents) in old_files { io.save("data/{name}", contents) }
+
+  utility = "06647ae92f64e8bc64f4c61a72feaf2d"
+  check_upgrade([
+    pine_lake(utility, "06647ae92f6cb8ea082cf38c96d648c1", "2027-01-07T13:35:21.252Z"),
+  ])
+}
+
+fn check_before_minimums() {
+  io.make_folders("data")
+  for (name, contents) in old_table_files { io.save("data/{name}", contents) }
+
+  utility = "06647be5136728e7b64b2065f81c9aef"
+  check_upgrade([
+    pine_lake(utility, "06647be5136ef817c2b8d5393fbecddb", "2027-01-07T14:45:47.279Z"),
+    copy_by_head(utility, "06647be522cc90ce4d1803e7adf04447", "2027-01-07T14:45:48.282Z"),
+  ])
+}
+
+fn main() {
+  check_before_tables()
+  check_before_minimums()
 }

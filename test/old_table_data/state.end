@@ -1,0 +1,2 @@
+
+1370575337 11579 12 2 4910
