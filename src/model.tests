@@ -35,6 +35,10 @@ pub fn replay(site: Site, targets: [AcreFeet]) -> Expected {
       (storage, release) = (storage - 1, release + 1)
     }
 
+    while release < site.dam.minimum_release and storage > site.dam.dead_pool {
+      (storage, release) = (storage - 1, release + 1)
+    }
+
     while storage > site.dam.flood_pool_top { (storage, spill) = (storage - 1, spill + 1) }
     if spill > 0 { spill_days += 1 }
 
@@ -130,4 +134,11 @@ pub fn draw_table(edit rng: random.Rng, dam: Dam) -> EnergyTable {
 
 pub fn with_drawn_table(edit rng: random.Rng, site: Site) -> Site {
   Site { ..site, rating: :by_storage(draw_table(edit rng, site.dam)) }
+}
+
+pub fn with_drawn_minimum(edit rng: random.Rng, site: Site) -> Site {
+  Site {
+    ..site,
+    dam: Dam { ..site.dam, minimum_release: rng.below(site.dam.turbine_capacity + 1) },
+  }
 }

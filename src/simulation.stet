@@ -77,6 +77,7 @@ spec fn is_right(site: Site, curve: Curve, days: [Day], at: Int) -> Bool {
     and day.spills_only_excess(site.dam)
     and day.stays_in_pool(site.dam)
     and day.follows_curve(site.dam)
+    and day.meets_minimum(site.dam)
 }
 
 // Returns one day for each inflow in the record.

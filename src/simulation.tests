@@ -65,6 +65,10 @@ test "a replay agrees with the slow model on every day" (seed: u64) {
   (site, targets) = model.draw(edit rng, first_day, 1 + rng.below(5), 365 + rng.below(2))
   expect_same_as_model(site, targets)
   expect_same_as_model(model.with_drawn_table(edit rng, site), targets)
+
+  licensed = model.with_drawn_minimum(edit rng, site)
+  expect_same_as_model(licensed, targets)
+  expect_same_as_model(model.with_drawn_table(edit rng, licensed), targets)
 }
 
 // Five years from 1896 reach 1900, which isn't a leap year, and from 1996 reach 2000, which is.

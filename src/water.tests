@@ -33,3 +33,25 @@ test "a dam with no storage and no turbines spills the largest inflow whole" {
   weir = Dam { dead_pool: most, flood_pool_top: most, turbine_capacity: 0 }
   expect outcome(weir, most, most, most) == (0, most, most)
 }
+
+const licensed = Dam { ..dam, minimum_release: 7 }
+
+test "the minimum is released even though the pool then ends below the curve" {
+  expect outcome(licensed, 500, 20, 900) == (7, 0, 513)
+  expect outcome(licensed, 883, 20, 900) == (7, 0, 896)
+  expect outcome(licensed, 900, 0, 900) == (7, 0, 893)
+}
+
+test "the minimum isn't added to what the curve releases" {
+  expect outcome(licensed, 887, 20, 900) == (7, 0, 900)
+  expect outcome(licensed, 890, 20, 900) == (10, 0, 900)
+  expect outcome(licensed, 1_000, 51, 1_000) == (50, 1, 1_000)
+}
+
+test "the minimum takes nothing from below the dead pool" {
+  target = each(100, 101, 900)
+  expect outcome(licensed, 105, 2, target) == (7, 0, 100)
+  expect outcome(licensed, 104, 2, target) == (6, 0, 100)
+  expect outcome(licensed, 100, 2, target) == (2, 0, 100)
+  expect outcome(licensed, 100, 0, target) == (0, 0, 100)
+}
