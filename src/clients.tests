@@ -66,16 +66,21 @@ fn name_and_rating(name: Str, rating: Rating) -> json.Writer {
   }
 }
 
-// Stores the site as a reservoir, and returns its path.
-pub fn add_site(planner: TestClient, utility: Str, site: Site, name: Str = "Pine Lake") -> Text {
-  body = name_and_rating(name, site.rating)
+pub fn reservoir_body(name: Str, site: Site) -> Text {
+  name_and_rating(name, site.rating)
     .put("dead_pool", site.dam.dead_pool)
     .put("flood_pool_top", site.dam.flood_pool_top)
     .put("turbine_capacity", site.dam.turbine_capacity)
+    .put("minimum_release", site.dam.minimum_release)
     .put("initial_storage", site.initial_storage)
     .put("first_day", site.record.first_day)
     .put("inflows", site.record.inflows)
-  stored = planner.post("{utility}/reservoirs", body.finish())
+    .finish()
+}
+
+// Stores the site as a reservoir, and returns its path.
+pub fn add_site(planner: TestClient, utility: Str, site: Site, name: Str = "Pine Lake") -> Text {
+  stored = planner.post("{utility}/reservoirs", reservoir_body(name, site))
   expect stored.text_at("first_day") == "{site.record.first_day}"
   "{utility}/reservoirs/{stored.text_at("id")}"
 }

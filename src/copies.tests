@@ -7,8 +7,7 @@ import ./clients {
 }
 import ./energy { Rating }
 import ./model
-import ./samples { date, pine_lake, table_a }
-import ./water { AcreFeet }
+import ./samples { cedar_lake, date, table_a }
 
 with scenarios
 
@@ -16,8 +15,7 @@ fn by_table_a() -> Rating { :by_storage(table_a()) }
 
 // Stores a lake that never spills, with three finished curves that tie at its single rate.
 fn add_cedar_lake(planner: TestClient, utility: Str) -> Text {
-  site = pine_lake(List<AcreFeet>.filled(365, 20) + List<AcreFeet>.filled(366, 10))
-  lake = add_site(planner, utility, site, "Cedar Lake")
+  lake = add_site(planner, utility, cedar_lake(), "Cedar Lake")
   for (name, target) in [("Low", 100), ("Mid", 500), ("High", 900)] {
     _ = await_result(planner, submit_flat(planner, lake, name, target))
   }
@@ -73,7 +71,7 @@ test "a copy has the original's curves as the caller's, and ranks them by its ow
     expect made.status() == 201 and made.body == ann.get(copied).body
     expect made.body.ends_with(
       `"name":"Cedar by head","dead_pool":100,"flood_pool_top":1000,"turbine_capacity":50,`
-        + "\"energy_table\":{json.encode(table_a())},"
+        + "\"minimum_release\":0,\"energy_table\":{json.encode(table_a())},"
         + `"initial_storage":500,"first_day":"1963-01-01","years":2}`
     )
 

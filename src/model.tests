@@ -5,6 +5,7 @@ import time { Date }
 import ./curve { Targets }
 import ./energy { EnergyTable, Kwh, Point, Rating }
 import ./inflow { InflowRecord }
+import ./samples
 import ./simulation { Outcome, Site }
 import ./water { AcreFeet, Dam, Day }
 
@@ -137,8 +138,5 @@ pub fn with_drawn_table(edit rng: random.Rng, site: Site) -> Site {
 }
 
 pub fn with_drawn_minimum(edit rng: random.Rng, site: Site) -> Site {
-  Site {
-    ..site,
-    dam: Dam { ..site.dam, minimum_release: rng.below(site.dam.turbine_capacity + 1) },
-  }
+  samples.with_minimum(site, rng.below(site.dam.turbine_capacity + 1))
 }

@@ -55,6 +55,7 @@ data NewReservoir is Json {
   dead_pool: AcreFeet,
   flood_pool_top: AcreFeet,
   turbine_capacity: AcreFeet,
+  minimum_release: AcreFeet = 0,
   rating: format.Flat<RatingFields>,
   initial_storage: AcreFeet,
   first_day: Date,
@@ -62,10 +63,17 @@ data NewReservoir is Json {
 }
 
 fn NewReservoir.checked(self, rating: Rating) -> Reservoir {
+  fields.check(
+    "minimum_release",
+    @minimum_release <= @turbine_capacity,
+    "can't be above turbine_capacity",
+  )
+
   dam = Dam {
     dead_pool: @dead_pool,
     flood_pool_top: @flood_pool_top,
     turbine_capacity: @turbine_capacity,
+    minimum_release: @minimum_release,
   }
 
   fields.check("flood_pool_top", @flood_pool_top >= @dead_pool, "can't be below dead_pool")
@@ -93,6 +101,7 @@ pub data ReservoirView is Json {
   dead_pool: Int,
   flood_pool_top: Int,
   turbine_capacity: Int,
+  minimum_release: Int,
   rating: format.Flat<RatingFields>,
   initial_storage: Int,
   first_day: Date,
@@ -107,6 +116,7 @@ pub fn view_of(id: Str, reservoir: Reservoir) -> ReservoirView {
     dead_pool: site.dam.dead_pool,
     flood_pool_top: site.dam.flood_pool_top,
     turbine_capacity: site.dam.turbine_capacity,
+    minimum_release: site.dam.minimum_release,
     rating: format.Flat(RatingFields(site.rating)),
     initial_storage: site.initial_storage,
     first_day: site.record.first_day,

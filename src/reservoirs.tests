@@ -18,7 +18,8 @@ test "a reservoir is kept until an admin deletes it" {
     shown = ann.get(lake)
     expect shown.body.ends_with(
       `"name":"Pine Lake","dead_pool":100,"flood_pool_top":1000,"turbine_capacity":50,`
-        + `"kwh_per_acre_foot":2.50,"initial_storage":500,"first_day":"1963-01-01","years":2}`
+        + `"minimum_release":0,"kwh_per_acre_foot":2.50,"initial_storage":500,`
+        + `"first_day":"1963-01-01","years":2}`
     )
     expect bo.get("{pine}/reservoirs").json_at("items.0") == shown.body
 
@@ -82,7 +83,8 @@ test "a reservoir is shown with its table, and no rate beside it" {
     stored = rate_pine_lake(ann, pine, table_a)
     expect stored.status() == 201
     expect stored.body.ends_with(
-      `"name":"Pine Lake","dead_pool":100,"flood_pool_top":1000,"turbine_capacity":50`
+      `"name":"Pine Lake","dead_pool":100,"flood_pool_top":1000,"turbine_capacity":50,`
+        + `"minimum_release":0`
         + table_a
         + `,"initial_storage":500,"first_day":"1963-01-01","years":2}`
     )

@@ -17,6 +17,15 @@ pub fn pine_lake(inflows: List<AcreFeet>) -> Site {
   }
 }
 
+// Pine Lake with a milder record, in which it never spills.
+pub fn cedar_lake() -> Site {
+  pine_lake(List<AcreFeet>.filled(365, 20) + List<AcreFeet>.filled(366, 10))
+}
+
+pub fn with_minimum(site: Site, minimum_release: AcreFeet) -> Site {
+  Site { ..site, dam: Dam { ..site.dam, minimum_release } }
+}
+
 // Makes a table from pairs of a storage and a rate.
 pub fn table_of(pairs: [(Int, Kwh)]) -> EnergyTable {
   pairs.map(((storage, kwh_per_acre_foot)) => Point { storage, kwh_per_acre_foot })

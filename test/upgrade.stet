@@ -21,7 +21,8 @@ const old_table_files = embed "old_table_data/"
 // A stored reservoir with one result. `shown` and `ranked` are how its two replies end.
 data Lake { utility: Text, id: Text, shown: Text, ranked: Text, trace_digest: Text }
 
-const pine_dam = `"dead_pool":100,"flood_pool_top":1000,"turbine_capacity":50,`
+// Neither release sent a minimum.
+const pine_dam = `"dead_pool":100,"flood_pool_top":1000,"turbine_capacity":50,"minimum_release":0,`
 const pine_record = `"initial_storage":500,"first_day":"1963-01-01","years":2}`
 
 // The release without tables sent no average.
