@@ -7,7 +7,7 @@ import ./clients {
 }
 import ./energy { Rating }
 import ./model
-import ./samples { cedar_lake, date, table_a }
+import ./samples { cedar_lake, date, table_a, with_minimum }
 
 with scenarios
 
@@ -54,6 +54,11 @@ fn traces_of(planner: TestClient, lake: Str) -> List<Text> {
     expect trace.status() == 200
     copy trace.body
   })
+}
+
+// The reservoir, its ranking and its traces.
+fn replies_about(planner: TestClient, lake: Str) -> (Text, Text, List<Text>) {
+  (planner.get(lake).body, planner.get("{lake}/ranking").body, traces_of(planner, lake))
 }
 
 test "a copy has the original's curves as the caller's, and ranks them by its own rating" {
@@ -136,8 +141,9 @@ fn water_in(trace: Str) -> List<Text> {
 
 test "a curve moves the same water on a copy as on the original" {
   var rng = random.new(u64(each(1, 2, 3)))
-  (site, targets) = model.draw(edit rng, date("1963-10-01"), 2, 366)
-  rating = Rating.by_storage(model.draw_table(edit rng, site.dam))
+  (drawn, targets) = model.draw(edit rng, date("1963-10-01"), 2, 366)
+  rating = Rating.by_storage(model.draw_table(edit rng, drawn.dam))
+  site = if each(false, true) { model.with_drawn_minimum(edit rng, drawn) } else { drawn }
   with_server(() => {
     ann = sign_up("ann")
     lake = add_site(ann, found_utility(ann, "Pine PUD"), site)
@@ -147,6 +153,40 @@ test "a curve moves the same water on a copy as on the original" {
 
     wait(1s)
     expect water_in(traces_of(ann, copied)[0]) == water_in(traces_of(ann, lake)[0])
+  })
+}
+
+test "a copy has its original's minimum, and both keep it through a restart" {
+  with_server(() => {
+    ann = sign_up("ann")
+    cedar = add_site(ann, found_utility(ann, "Pine PUD"), with_minimum(cedar_lake(), 11), "Cedar")
+    _ = await_result(ann, submit_flat(ann, cedar, "High", 900))
+    copied = add_copy(ann, cedar, "Cedar by head", by_table_a())
+    expect ann.get(copied).int_at("minimum_release") == 11
+    expect standings(ann, copied) == ["1 High 9855.12 14207.04 0"]
+
+    trace = traces_of(ann, copied)[0]
+    expect trace.lines()[1] == "1963-01-01,500,20,11,0,509,900,23.54,2.14"
+    expect water_in(trace) == water_in(traces_of(ann, cedar)[0])
+
+    before = (replies_about(ann, cedar), replies_about(ann, copied))
+    kill()
+    start([])
+    expect (replies_about(ann, cedar), replies_about(ann, copied)) == before
+  })
+}
+
+test "a copy can't be sent a minimum, even its original's" {
+  with_server(() => {
+    ann = sign_up("ann")
+    cedar = add_site(ann, found_utility(ann, "Pine PUD"), with_minimum(cedar_lake(), 11), "Cedar")
+    body = `{"name":"Copy","kwh_per_acre_foot":2.5,"minimum_release":11}`
+    refused = ann.post("{cedar}/copies", body)
+    expect refused.status() == 400 and refused.text_at("field") == "minimum_release"
+
+    unknown = ann.post("{cedar}/copies", body.replace("minimum_release", "color"))
+    expect refused.body == unknown.body.replace("color", "minimum_release")
+    expect stored_rows("reservoirs").size == 1
   })
 }
 

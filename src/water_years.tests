@@ -54,7 +54,8 @@ test "the server's result and trace are the slow model's, wherever the record st
   var rng = random.new(u64(first_day.year))
   (drawn, targets) = model.draw(edit rng, first_day, 5, each(365, 366))
   has_table = each(false, true)
-  site = if has_table { model.with_drawn_table(edit rng, drawn) } else { drawn }
+  rated = if has_table { model.with_drawn_table(edit rng, drawn) } else { drawn }
+  site = if each(false, true) { model.with_drawn_minimum(edit rng, rated) } else { rated }
   expected = model.replay(site, targets)
 
   with_server(() => {
