@@ -1,6 +1,6 @@
 // Runs the built server on the longest record, with the largest numbers. A sweep is cut off by a
 // kill, and has to finish afterward. Then the winner's trace is checked against the spec, row by
-// row. Last comes a table, with the most energy that a record can give.
+// row. Last come a table, with the most energy that a record can give, and the largest minimum.
 import csv
 import exec
 import json { Json }
@@ -121,6 +121,31 @@ fn check_largest_table(api: web.Client, utility: Str) {
   if rated != day_count { panic("a day's rate is wrong") }
 }
 
+// The pool never nears its curve, so the minimum sets every day's release.
+fn check_largest_minimum(api: web.Client, utility: Str) {
+  body = json.object()
+    .put("name", "Largest minimum")
+    .put("dead_pool", 0)
+    .put("flood_pool_top", top)
+    .put("turbine_capacity", top)
+    .put("minimum_release", top)
+    .put("kwh_per_acre_foot", 10_000)
+    .put("initial_storage", 500_000_000)
+    .put("first_day", "1801-01-01")
+    .put("inflows", List.filled(day_count, top))
+  id = api.post_json<Saved>("/utilities/{utility}/reservoirs", body.finish()).id
+  reservoir: Url = "/utilities/{utility}/reservoirs/{id}"
+  curve = json.object().put("name", "Full").put("targets", List.filled(365, top))
+  _ = api.post_json<Saved>("{reservoir}/backtests", curve.finish())
+
+  done = await_ranking(api, reservoir, 1)[0]
+  if done.firm_energy_kwh != 3_650_000_000_000_000 { panic("the firm energy is wrong") }
+
+  trace = api.get("{reservoir}/backtests/{done.id}/trace.csv")
+  level = csv.decode<Row>(trace.text(), ',').count(row => row.ending_storage == 500_000_000)
+  if level != day_count { panic("a day's storage is wrong") }
+}
+
 fn main() {
   url = settings.url("URL") else panic("URL isn't set")
   var api = web.Client { site: web.site(url) }, server = start(), rng = random.new(1)
@@ -145,6 +170,7 @@ fn main() {
   trace = api.get("{reservoir}/backtests/{ranked[0].id}/trace.csv")
   check_trace(csv.decode<Row>(trace.text(), ','), inflows, ranked[0])
   check_largest_table(api, utility)
+  check_largest_minimum(api, utility)
 
   // On Windows, :term is a kill.
   stopped = exec.stop(server, :term, 10s)
