@@ -72,6 +72,8 @@
 - A large copy needs its memory all at once, so it can get 503 or 507 while single curves still fit.
 - Once memory is half full, a reply of over 2,000 bytes, as for a long table, isn't kept. A repeat
   under its `Idempotency-Key` then gets 409 `already_done`, and stores nothing more.
+- A repeat gets its first reply unchanged, so a reservoir or a copy that was first sent before the
+  upgrade to minimums is answered without `minimum_release`.
 - Backtests that tie on firm energy and spill days share a rank, and the earlier one is listed first.
 - A queued backtest's trace gets 409.
 - Each person's curves are replayed one at a time, so their own single run waits for their own

@@ -59,8 +59,21 @@ emptying the pool looks free, so use a table if the head varies. It has 2 to 200
 storages rise and whose rates never fall, from the dead pool or below to the flood-pool top or above.
 Each day is rated at its mean storage, on the straight line between two points.
 
-**Back up data/ before you upgrade** from a release without energy tables. Its data opens as it was,
-but that release won't start on it afterward.
+**If the dam's license requires a flow in the river,** give the new reservoir a `minimum_release`, in
+whole acre-feet a day, from 0 to its `turbine_capacity`. Left out, it's 0, and the turbines shut off
+whenever the pool is under its curve. A copy has its original's, and can't be sent another.
+
+On a day when the curve would release less than the minimum, the minimum is released instead. The
+pool then ends below its target, and regains it as later inflow allows. That water goes through the
+turbines, so it's part of the trace's `release`, and makes energy like any other.
+
+**The minimum stops at the dead pool.** In a drought, a day releases just what's above that, which
+may be nothing. A result doesn't count those days, so look in the trace for a `release` under the
+minimum. With a minimum of 7, "Half full" above reaches the dead pool on 8 March 1964.
+
+**Back up data/ before you upgrade.** Older data opens as it was, with a minimum of 0. But a release
+without energy tables won't start on it afterward, and nor will one without `minimum_release` once a
+reservoir has a minimum above 0.
 
 ## Routes
 
@@ -110,7 +123,9 @@ does, and then check your utilities' people for anyone whom they added.
   are at full capacity whenever there is any.
 - Storage stays from the dead pool to the flood-pool top.
 - Release never exceeds capacity. A day ends above its target only with the turbines at full
-  capacity, and below it only with them off.
+  capacity, and below it only having released no more than the minimum. So with a minimum of 0, it
+  ends below only with them off.
+- A day releases at least the minimum, unless it ends at the dead pool.
 - The inflows are for one day after another from `first_day`, and each date gets the curve's target
   for its month and day. A curve of 365 gives the leap day 28 February's.
 - Each year starts on an anniversary of `first_day`, and has 365 or 366 days. Together they cover
@@ -162,9 +177,9 @@ it's empty, and the limits on utilities, people, reservoirs and backtests.
 
 - A sweep doesn't hold up someone else's run, and utilities take turns however many people each has.
 - An accepted curve gets its result through crashes, disk faults and failed replays.
-- A copy has its original's dam and record, and its curves are in order, the caller's, and replayed
-  like any sweep. It's stored whole or not at all, through crashes, races and limits, and leaves the
-  original's results and traces as they were.
+- A copy has its original's dam, minimum and record, and its curves are in order, the caller's, and
+  replayed like any sweep. It's stored whole or not at all, through crashes, races and limits, and
+  leaves the original's results and traces as they were.
 - A server that's full starts again under the same memory limit, and a record reads back unchanged.
 - Another utility's data changes no rank, count, page or refusal, and uses up none of your limits.
 - Someone who has neither the code nor a place in a utility stores only their account and sign-ins,
@@ -178,4 +193,5 @@ it's empty, and the limits on utilities, people, reservoirs and backtests.
 The simulation is also compared with a slow model on every day, both directly and through the server.
 test/largest.stet runs 200-year records through the built server, and test/large_copy.stet a copy of
 4,999 curves. saved/ records the types that are stored, so that a release can't change them unnoticed.
-test/upgrade.stet checks that data from before energy tables gives the same result and trace.
+test/upgrade.stet checks that data from before energy tables, and from before minimums, gives the same
+results and traces.
