@@ -116,15 +116,18 @@ does, and then check your utilities' people for anyone whom they added.
 
 ## What's proved, and what's only tested
 
+**All of this assumes that the server has memory to spare.** Utilities share it, and once it's nearly
+full, whoever filled it, a download can get 503 and an accepted curve can stay `queued` until there's
+room. REVIEWS.md has the cases.
+
 **Proved of every replay:**
 
 - Each day balances, and starts with what the day before ended with. So does the whole record.
 - Spill is just what would be above the flood-pool top with the turbines at full capacity, and they
   are at full capacity whenever there is any.
 - Storage stays from the dead pool to the flood-pool top.
-- Release never exceeds capacity. A day ends above its target only with the turbines at full
-  capacity, and below it only having released no more than the minimum. So with a minimum of 0, it
-  ends below only with them off.
+- Release never exceeds capacity. A day ends above its target only with the turbines at full capacity.
+- A day that ends below its target has released no more than the minimum, so nothing if that's 0.
 - A day releases at least the minimum, unless it ends at the dead pool.
 - The inflows are for one day after another from `first_day`, and each date gets the curve's target
   for its month and day. A curve of 365 gives the leap day 28 February's.
@@ -136,32 +139,33 @@ does, and then check your utilities' people for anyone whom they added.
 - A year's energy is exactly the sum of its days'. Firm energy is the lowest of those, average energy
   is their mean, rounded down to a hundredth, and spill days are the days with any spill.
 - Two reservoirs that differ only in their rating give a curve the same storage, release and spill.
-- If the curve fits the dam, the replay ends without a panic. That leaves out running short of
-  memory or time.
+- The replay ends without a crash, if every target is from the dead pool to the flood-pool top. How
+  long it takes isn't proved.
 
 **Proved of the stored data,** for every route and job:
 
-- Every curve has its reservoir, and fits that dam.
+- Every curve has its reservoir, and its targets are from that dead pool to that flood-pool top.
 - Every result is the replay of its own curve against its own reservoir, so its firm energy is that
   of its worst year. This rests on a check at every save, that what was replayed is what's stored.
 - Only a utility's people add or remove its reservoirs and curves, and only its admins delete a
   reservoir, give out roles or remove others.
 - Reservoirs and curves are never edited, and a result stays unchanged as long as its backtest.
 
-The first two hold for a store that this release has kept since it was empty. Nothing goes back over
-older rows, but each download checks that its trace adds up to the saved result.
+The first two aren't proved of data that an earlier release wrote, but each download checks that its
+trace adds up to the saved result.
 
-**Proved of copying curves:** if it succeeds, the copy gets as many backtests as the original has.
-Each of the original's has one there with its name and targets, each new one matches one of the
-original's, and no backtest that was stored is changed or lost. The rest of the route is only tested.
+**Proved of the step that copies curves:** if it succeeds, the copy gets as many backtests as the
+original has. Every curve is on both, with the same name and targets, and no stored backtest is
+changed or lost. That `POST R/copies` runs this step on the right two reservoirs is only tested.
 
 **Proved of privacy:**
 
-- A utility's rows are only opened for one of its people, or for the job that replays its curve.
-  That leaves out the store's indexes, which hold each result's firm energy and spill days.
-- Nothing that a utility stores changes what an outsider is told about any one reservoir, backtest
-  or trace, or how they're refused. That proof stops before the JSON or CSV is written, and leaves
-  out the lists, the ranking and the writes.
+- What a utility stores is read only for one of its people, or to replay its curve. That doesn't cover
+  where it goes once it's read, or what's kept for looking it up: ids, counts, who its people, admins
+  and founder are, and each result's firm energy and spill days.
+- When an outsider asks for one reservoir, backtest or trace, nothing that the utility stores changes
+  the answer or the refusal. For lists, the ranking and requests that change something, that's only
+  tested, as is turning an answer into JSON or CSV.
 
 These proofs trust sign-in and the store. Neither they nor the tests cover how long a reply takes.
 An id tells when it was made, and so can show that others were made in the same millisecond.
@@ -188,7 +192,8 @@ it's empty, and the limits on utilities, people, reservoirs and backtests.
 - After a change of password, the old one and every earlier token are refused, through crashes and
   logins at the same moment. The person keeps their places and curves, and guesses are slowed.
 - The order of the ranking, and that only an admin or its submitter deletes a backtest.
-- The requests, replies and CSV around the simulation, including that valid requests are accepted.
+- A valid request is accepted, what's stored is what you sent, including the minimum, and the replies
+  and the CSV show what the replay worked out.
 
 The simulation is also compared with a slow model on every day, both directly and through the server.
 test/largest.stet runs 200-year records through the built server, and test/large_copy.stet a copy of
