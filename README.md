@@ -116,9 +116,9 @@ does, and then check your utilities' people for anyone whom they added.
 
 ## What's proved, and what's only tested
 
-**All of this assumes that the server has memory to spare.** Utilities share it, and once it's nearly
-full, whoever filled it, a download can get 503 and an accepted curve can stay `queued` until there's
-room. REVIEWS.md has the cases.
+**Getting an answer depends on the server having memory to spare.** Utilities share it. Once anyone
+has nearly filled it, your download can get 503, and a curve that was accepted can stay `queued` until
+there's room. Nothing below rules that out, and REVIEWS.md has the cases.
 
 **Proved of every replay:**
 
@@ -133,7 +133,8 @@ room. REVIEWS.md has the cases.
   for its month and day. A curve of 365 gives the leap day 28 February's.
 - Each year starts on an anniversary of `first_day`, and has 365 or 366 days. Together they cover
   the record.
-- A day's energy is its release times the rate at its mean storage, rounded down to an acre-foot.
+- A day's energy is its release times the rate at its mean storage. That mean is rounded down to an
+  acre-foot.
 - A table's rate is on the straight line between the two points around that storage, rounded down to
   a hundredth, and is never outside their rates. A fuller pool never gets a lower one.
 - A year's energy is exactly the sum of its days'. Firm energy is the lowest of those, average energy
