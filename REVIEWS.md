@@ -1,5 +1,49 @@
 # Reviews
 
+## 2027-01-07, a second look
+
+I found no new bug. The code is as it was for the review below, so its two bugs are still open. I
+didn't repeat its comparison with a model, or its runs with a full memory.
+
+### For the owner to decide
+
+- **A full disk also leaves accepted curves queued,** though README.md warns only of memory. With each
+  file capped at 12 MiB to stand in for one, 8,731 curves on a 200-year record got 202, another 269
+  got 507, and 7,444 were still `queued` 15 s later. Once I lifted the cap, all of them
+  finished in 31 s, with no restart.
+- **/healthz gives 200 while nothing can be saved.** It did under that cap, and after data/ was removed
+  or replaced, when every curve got 503. So a monitor that watches it wouldn't notice.
+- **A read that began just before a change of password can see what's stored just after.** Send
+  `GET U/reservoirs` with `Content-Length: 2`, and hold back the last byte. Change the password from
+  another sign-in, store a reservoir, and send the byte. The reply lists the new reservoir. That worked
+  for a request held 2.3 s, but those held from 3 s to 9 minutes got 503, and held writes got 401. A
+  logout is the same. It's an exception to NOTES.md's rule 10, but too brief for me to call a bug.
+- **Two time limits aren't in README.md or NOTES.md.** A token ends 30 days after its login, and an
+  `Idempotency-Key` is kept for a day, so a later repeat would store a second copy. These are the
+  library's defaults, which I read and didn't wait for.
+
+### Tried, and found right
+
+- Both earlier releases, built from history. Each was killed with about 1,550 replays queued, and this
+  one finished them. Going back, the one before minimums refused data with a minimum of 7, and the one
+  before tables refused once a new reservoir was stored. Coming forward again, nothing was lost.
+- data/ or its log removed or replaced while in use (writes got 503), and data/ reached through a link.
+  With the whole folder gone, a restart begins empty, and logs a warning.
+- 14 kills amid 9,128 uploads and deletions of the largest record, enough for the log to be rewritten.
+  No accepted curve was lost, no result changed, and no deleted reservoir came back. A `cp -a` taken
+  while it ran opened each time, with every curve that was accepted before it.
+- One planner's single run, while another utility had 200 downloads, 600 HEADs, 50 large uploads, 64
+  copies or 100 rankings going at once, or a stranger had 200 wrong logins. It took at most 0.8 s. It
+  took 0.02 s beside 400 stalled downloads or 700 stalled uploads at 512M, and on one core beside a
+  copy of 4,990 curves.
+- 50 odd account names, such as `..`, `a/b`, `%41`, `a?b` and `İx`. Each was refused at sign-up, or
+  could log in, be added and be removed.
+- Two admins demoting and removing each other at once, 150 times. One admin was always left.
+- One `Idempotency-Key` from two people, with another body, and after a new login or password. A
+  stranger's 2,000 refused writes under keys added nothing to the log.
+- Records that start in 0000, 1582 and 9998, a turbine capacity of 0, a pool with no room between dead
+  pool and top, odd `from` and `limit`, and HEAD and Range on a trace.
+
 ## 2027-01-07, after the minimum release
 
 Both bugs need a server whose memory is nearly full. I found no wrong number and no lost data.
