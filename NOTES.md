@@ -2,10 +2,7 @@
 
 ## Open questions about the spec
 
-- **What should happen when the pool can't supply the minimum release?** The ticket says to release
-  the minimum every day, but in a drought that would take storage below the dead pool, which SPEC.md
-  and rule 3 forbid. Rule 3 wins, so such a day releases just what's above the dead pool, which may
-  be nothing. Only the trace shows those days. Should a result count them, as it does spill days?
+None.
 
 ## Rules that must always hold
 
@@ -16,7 +13,8 @@
 3. Storage never falls below the dead pool, even to meet a minimum release.
 4. Firm energy is the energy of the worst year, so it's never more than any year's.
 5. Somebody else's sweep of hundreds of curves doesn't hold up my one run.
-6. A curve that was accepted gets its result, even after a crash, and that result never changes.
+6. A curve that was accepted gets its result, even after a crash, and that result never changes,
+   except that one from an earlier release gains its `short_days`.
 7. Nobody outside my utility sees or changes its reservoirs, curves or results, or learns of them
    from a rank, a count, a page or a refusal.
 8. Every stored curve fits its dam, and every stored result is the replay of its own curve against
@@ -39,6 +37,8 @@
     more than the minimum.
 18. With a minimum of 0, every result and trace is what the curve alone gives, including those that
     were stored before there were minimums.
+19. `short_days` is exactly the number of days in the trace that release less than the minimum. Until
+    that's known it's null, and never a false 0.
 
 ## Other rules
 
@@ -57,7 +57,8 @@
 - A day's inflow can be released on the day that it arrives.
 - A minimum release is from 0 to the turbine capacity, and is 0 if it's left out or the reservoir was
   stored without one. A day releases the larger of that and what the curve asks for, not their sum.
-- A day that falls short of the minimum isn't made up for later.
+- A day that falls short of the minimum isn't made up for later, and doesn't affect rank.
+- A queued backtest has `"short_days": null`, while its energies and `spill_days` are left out.
 - A curve with a target below the dead pool or above the flood-pool top is refused.
 - A curve of 365 targets uses 28 February's on the leap day. One of 366 skips its 60th in other years.
 - A record has 1 to 200 years. If it starts on 29 February, its common years start on the 28th.
@@ -72,8 +73,8 @@
 - A large copy needs its memory all at once, so it can get 503 or 507 while single curves still fit.
 - Once memory is half full, a reply of over 2,000 bytes, as for a long table, isn't kept. A repeat
   under its `Idempotency-Key` then gets 409 `already_done`, and stores nothing more.
-- A repeat gets its first reply unchanged, so a reservoir or a copy that was first sent before the
-  upgrade to minimums is answered without `minimum_release`.
+- A repeat gets its first reply unchanged, so one that was first sent before an upgrade lacks the
+  fields that came with it, such as `minimum_release` or `short_days`.
 - Backtests that tie on firm energy and spill days share a rank, and the earlier one is listed first.
 - A queued backtest's trace gets 409.
 - Each person's curves are replayed one at a time, so their own single run waits for their own
