@@ -35,6 +35,7 @@ pub data Summary is Json {
   firm_energy_kwh: Kwh?,
   average_energy_kwh: Kwh?,
   spill_days: Size?,
+  short_days: Size??,  // Until it's known this is null, where the others are left out.
 }
 
 fn summary_of(id: Str, backtest: Backtest, outcome: Outcome?) -> Summary {
@@ -47,6 +48,7 @@ fn summary_of(id: Str, backtest: Backtest, outcome: Outcome?) -> Summary {
     firm_energy_kwh: outcome?.firm_energy,
     average_energy_kwh: outcome.map(done => done.average_energy()),
     spill_days: outcome?.spill_days,
+    short_days: some(outcome?.short_days),
   }
 }
 

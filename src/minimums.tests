@@ -1,9 +1,10 @@
 // A reservoir's minimum release, from the request to the trace.
-import server/scenarios { Reply, TestClient, stored_rows }
+import server/scenarios { Reply, TestClient, stored_rows, wait }
 import ./clients {
-  add_site, await_result, found_utility, reservoir_body, sign_up, submit_flat, with_server,
+  add_copy, add_site, await_result, column, flat_curve, found_utility, reservoir_body, sign_up,
+  submit_flat, with_server,
 }
-import ./samples { cedar_lake, pine_lake, wet_then_dry, with_minimum }
+import ./samples { cedar_lake, pine_lake, table_a, wet_then_dry, with_minimum }
 import ./simulation { Site }
 import ./water { AcreFeet }
 
@@ -76,7 +77,46 @@ test "in a drought, a minimum stops at the dead pool" {
     expect lines[432] == "1964-03-07,108,0,7,0,101,500,17.50"
     expect lines[433] == "1964-03-08,101,0,1,0,100,500,2.50"
     expect lines[434..].all(line => line.ends_with(",100,0,0,0,100,500,0.00"))
-    expect done.json_at("firm_energy_kwh") == "2250.00"
+    expect done.json_at("firm_energy_kwh") == "2250.00" and done.int_at("short_days") == 299
+  })
+}
+
+test "short days are shown wherever spill days are, and don't change the ranking" {
+  with_server(() => {
+    ann = sign_up("ann")
+    site = with_minimum(pine_lake(List<AcreFeet>.filled(300, 20) + List<AcreFeet>.filled(65, 0)), 7)
+    lake = add_site(ann, found_utility(ann, "Pine PUD"), site)
+    for (target, short_days) in [(100, 65), (900, 0)] {
+      accepted = ann.post("{lake}/backtests", flat_curve("{target}", target))
+      expect accepted.status() == 202 and accepted.contains(`"short_days":null`)
+      done = await_result(ann, "{lake}/backtests/{accepted.text_at("id")}")
+      expect done.int_at("short_days") == short_days
+    }
+
+    ranking = ann.get("{lake}/ranking")
+    expect column(ranking, "name") == ["100", "900"] and column(ranking, "rank") == ["1", "2"]
+    expect column(ranking, "firm_energy_kwh") == ["16000.00", "15137.50"]
+    expect column(ranking, "short_days") == ["65", "0"]
+
+    copied = add_copy(ann, lake, "By head", :by_storage(table_a()))
+    wait(10s)
+    for path in [lake, copied] {
+      expect column(ann.get("{path}/backtests"), "short_days") == ["0", "65"]
+    }
+  })
+}
+
+test "a day that releases just the minimum isn't short, even if it ends at the dead pool" {
+  (minimum, initial_storage, second_day, short_days) = each(
+    (7, 114, "107,0,7,0,100", 363),
+    (7, 113, "106,0,6,0,100", 364),
+    (0, 114, "114,0,0,0,114", 0),
+  )
+  with_server(() => {
+    dry = with_minimum(pine_lake(List<AcreFeet>.filled(365, 0)), minimum)
+    (done, lines) = replay_on(Site { ..dry, initial_storage }, 500)
+    expect lines[2].starts_with("1963-01-02,{second_day},")
+    expect done.int_at("short_days") == short_days
   })
 }
 

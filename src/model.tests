@@ -19,7 +19,7 @@ pub data Expected {
 pub fn replay(site: Site, targets: [AcreFeet]) -> Expected {
   var date = site.record.first_day, storage: Int = site.initial_storage, spill_days = 0
   var days = List<(Date, Day)>(), year_starts = List<Date>(), yearly_energy = List<Kwh>()
-  var rates = List<Kwh>()
+  var rates = List<Kwh>(), short_days = 0
   for inflow in site.record.inflows {
     if starts_year(date, site.record.first_day) {
       year_starts.push(date)
@@ -42,6 +42,7 @@ pub fn replay(site: Site, targets: [AcreFeet]) -> Expected {
 
     while storage > site.dam.flood_pool_top { (storage, spill) = (storage - 1, spill + 1) }
     if spill > 0 { spill_days += 1 }
+    if release < site.dam.minimum_release { short_days += 1 }
 
     rate =
       rate_at(site.rating, min(starting_storage, storage) + (storage - starting_storage).abs() / 2)
@@ -53,7 +54,13 @@ pub fn replay(site: Site, targets: [AcreFeet]) -> Expected {
     date = day_after(date)
   }
 
-  outcome = Outcome { firm_energy: yearly_energy.sorted()[0], spill_days, yearly_energy }
+  outcome = Outcome {
+    firm_energy: yearly_energy.sorted()[0],
+    spill_days,
+    yearly_energy,
+    short_days,
+  }
+
   Expected { days, rates, year_starts, outcome }
 }
 

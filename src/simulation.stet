@@ -116,7 +116,13 @@ pub proof fn rating_moves_no_water(site: Site, other: Site, curve: Curve) {
   claim trace(other, curve) == trace(site, curve)
 }
 
-pub data Outcome { firm_energy: Kwh, spill_days: Size, yearly_energy: List<Kwh> }
+// `short_days` is none in a result that an earlier release stored.
+pub data Outcome {
+  firm_energy: Kwh,
+  spill_days: Size,
+  yearly_energy: List<Kwh>,
+  short_days: Size? = none,
+}
 
 // The mean of the years, rounded down to a hundredth.
 pub fn Outcome.average_energy(self) -> Kwh {
@@ -137,6 +143,7 @@ pub fn summarize(site: Site, days: [Day]) -> Outcome {
   claim never panics
   claim terminates
   claim result.spill_days == days.count(day => day.spill > 0)
+  claim result.short_days == some(days.count(day => day.release < site.dam.minimum_release))
   claim result.yearly_energy.size == site.record.year_count()
   claim every year, energy in result.yearly_energy {
     energy.units == days[site.record.year_start(year)..site.record.year_start(year + 1)].sum(
@@ -157,7 +164,17 @@ pub fn summarize(site: Site, days: [Day]) -> Outcome {
     firm_energy: yearly_energy.min() else panic("a record has at least one year"),
     spill_days: days.count(day => day.spill > 0),
     yearly_energy,
+    short_days: days.count(day => day.release < site.dam.minimum_release),
   }
+}
+
+// Whether a stored outcome is the summary of these days, as far as it goes.
+pub fn Outcome.adds_up(self, site: Site, days: [Day]) -> Bool {
+  require days.size == site.record.inflows.size
+  require days.all(day => day.is_within(site.dam))
+
+  summary = summarize(site, days)
+  self == summary or self == Outcome { ..summary, short_days: none }
 }
 
 // An outcome, with the site and the curve that it came from. The site is large, so copies share it.

@@ -16,12 +16,16 @@ test "a wet year spills, and the dry year after it sets the firm energy" {
   }
 
   // The pool rises 10 a day, and is full after 50 days. The dry year draws it back down to 500.
-  expect summarize(site, trace(site, flat(500)))
-    == Outcome { firm_energy: 1_250, spill_days: 315, yearly_energy: [45_625, 1_250] }
+  expect summarize(site, trace(site, flat(500))) == Outcome {
+    firm_energy: 1_250,
+    spill_days: 315,
+    yearly_energy: [45_625, 1_250],
+    short_days: 0,
+  }
 
   // A curve at the top fills the pool in nine days, and never draws on it.
   expect summarize(site, trace(site, flat(1_000)))
-    == Outcome { firm_energy: 0, spill_days: 356, yearly_energy: [44_600, 0] }
+    == Outcome { firm_energy: 0, spill_days: 356, yearly_energy: [44_600, 0], short_days: 0 }
 }
 
 test "the largest numbers don't overflow" {

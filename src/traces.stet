@@ -32,7 +32,7 @@ fn download(
     days = simulation.trace(site, curve)
 
     // A release that changes the simulation has to replace the saved results too.
-    if simulation.summarize(site, days) != outcome { panic("a trace adds up to its saved result") }
+    if not outcome.adds_up(site, days) { panic("a trace adds up to its saved result") }
     sheet_of(site, days)
   })
 

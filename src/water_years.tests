@@ -67,6 +67,7 @@ test "the server's result and trace are the slow model's, wherever the record st
     expect done.json_at("average_energy_kwh")
       == "{expected.outcome.yearly_energy.sum().div(5, :down)}"
     expect done.int_at("spill_days") == expected.outcome.spill_days
+    expect some(done.int_at("short_days")) == expected.outcome.short_days
     expect done.int_at("years.size") == 5
     for year, energy in expected.outcome.yearly_energy {
       expect done.text_at("years.{year}.first_day") == "{expected.year_starts[year]}"

@@ -32,7 +32,8 @@ fn pine_lake(utility: Str, id: Str, submitted_at: Str) -> Lake {
     id,
     shown: `"name":"Pine Lake",` + pine_dam + `"kwh_per_acre_foot":2.50,` + pine_record,
     ranked: "\"submitted_at\":\"{submitted_at}\","
-      + `"status":"done","firm_energy_kwh":1250.00,"average_energy_kwh":23437.50,"spill_days":315}`,
+      + `"status":"done","firm_energy_kwh":1250.00,"average_energy_kwh":23437.50,"spill_days":315,`
+      + `"short_days":null}`,
     trace_digest: "bc8266b7007aab940856e6c18e7e3f3753c656af34b659aa4405f0f5a8d005d0",
   }
 }
@@ -45,7 +46,8 @@ fn copy_by_head(utility: Str, id: Str, submitted_at: Str) -> Lake {
     id,
     shown: `"name":"Pine Lake by head",` + pine_dam + points + pine_record,
     ranked: "\"submitted_at\":\"{submitted_at}\","
-      + `"status":"done","firm_energy_kwh":1248.00,"average_energy_kwh":26187.50,"spill_days":315}`,
+      + `"status":"done","firm_energy_kwh":1248.00,"average_energy_kwh":26187.50,"spill_days":315,`
+      + `"short_days":null}`,
     trace_digest: "5afb8f49b522e5d7917b47fd78379a4c44b5b55b058b2df2295c62547bcc8624",
   }
 }
@@ -80,7 +82,8 @@ fn check_copy(api: web.Client, lake: Lake) {
   body: Text = `{"name":"By head","energy_table":[{"storage":0,"kwh_per_acre_foot":1},`
     + `{"storage":400,"kwh_per_acre_foot":2},{"storage":1100,"kwh_per_acre_foot":3}]}`
   id = api.post_json<Saved>("{lake.path()}/copies", body).id
-  wanted = `"firm_energy_kwh":1248.00,"average_energy_kwh":26187.50,"spill_days":315}`
+  wanted =
+    `"firm_energy_kwh":1248.00,"average_energy_kwh":26187.50,"spill_days":315,` + `"short_days":0}`
   ranking: Url = "/utilities/{lake.utility}/reservoirs/{id}/ranking"
   for _ in 0..600 {
     if api.get(ranking).text().contains(wanted) { return }
