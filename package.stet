@@ -8,4 +8,5 @@ limits src/main.stet
   may edit ($DATA or data) including $MORE_DATA
   nobody may use saved_state.Tx.skip_proof
   only src/founding may use settings.Secret.expose
-  only src/replays may use src/access.replay_inputs
+  only src/replays, src/recounts may use src/access.replay_inputs
+  only src/recounts, src/state may use src/access.with_short_days

@@ -86,7 +86,7 @@ pub fn Viewer.require_admin_or(self, member: Str) {
 }
 
 // What a job needs to replay a backtest, or none if that has been deleted. This asks for no caller,
-// so package.stet lets only src/replays use it.
+// so package.stet lets only the jobs use it.
 pub fn replay_inputs(state: State, key: BacktestKey) -> (Site, Curve)? {
   claim (result is none) == (state.backtests.row(key) is none)
   claim if valid.curves_fit(state) and result is some((site, curve)) { curve.fits(site.dam) }
@@ -97,6 +97,12 @@ pub fn replay_inputs(state: State, key: BacktestKey) -> (Site, Curve)? {
   site = state.reservoirs.read((utility, reservoir), stored => copy open_row(reader, stored).site)
     else panic("a backtest has its reservoir")
   (site, open_row(reader, backtest).curve)
+}
+
+// The same result with another count. It stays private, so this asks for no caller.
+pub fn with_short_days(stored: Private<Outcome>, short_days: Size?) -> Private<Outcome> {
+  outcome = open_row(private_rows.read_as(stored.owner), stored)
+  Private(stored.owner, Outcome { ..outcome, short_days })
 }
 
 fn open_row<T>(reader: Reader, stored: Private<T>) -> read T {

@@ -16,6 +16,7 @@ import ./backtests
 import ./copies
 import ./founding
 import ./privacy
+import ./recounts
 import ./replays
 import ./reservoirs
 import ./state { database }
@@ -29,6 +30,7 @@ claim never uses private_rows.read_as except [
   access.viewer_for,
   access.writer_for,
   access.replay_inputs,
+  access.with_short_days,
 ]
 
 fn add_routes(edit router: http.Router<Text>) {
@@ -39,6 +41,7 @@ fn add_routes(edit router: http.Router<Text>) {
   copies.add_routes(edit router)
   traces.add_routes(edit router)
   replays.run_in_background(edit router)
+  recounts.run_in_background(edit router)
   router.health("/healthz", () => true)
 }
 

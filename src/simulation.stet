@@ -107,6 +107,26 @@ pub fn trace(site: Site, curve: Curve) -> List<Day> {
   days
 }
 
+// This holds just one day at a time, so it works on a server that has no room for a trace.
+pub fn count_short_days(site: Site, curve: Curve) -> Size {
+  require curve.fits(site.dam)
+  claim never panics
+  claim result == trace(site, curve).count(day => day.release < site.dam.minimum_release)
+
+  spec days = trace(site, curve)
+  var short_days = 0, storage = site.initial_storage
+  for at, inflow in site.record.inflows {
+    invariant storage == if at == 0 { site.initial_storage } else { days[at - 1].ending_storage }
+    invariant short_days == days[..at].count(day => day.release < site.dam.minimum_release)
+
+    day = site.dam.run_day(storage, inflow, curve.target_on(site.record.date_at(at)))
+    if day.release < site.dam.minimum_release { short_days += 1 }
+    storage = day.ending_storage
+  }
+
+  short_days
+}
+
 // How energy is rated never moves any water.
 pub proof fn rating_moves_no_water(site: Site, other: Site, curve: Curve) {
   require curve.fits(site.dam)

@@ -2,6 +2,7 @@
 import server/private_rows { Private }
 import server/saved_state { Tx }
 import server/store
+import ./access
 import ./curve { Curve }
 import ./simulation { Outcome, Site }
 import ./valid
@@ -190,11 +191,16 @@ fn guard_backtests(before: State, after: State, edit tx: Tx) {
 
   // A job has no caller.
   is_final = after.outcomes.all_changes(before.outcomes, (key, was, now) => {
-    if now is none { not after.backtests.has(key) } else { was is none and tx.user_id == "" }
+    match (was, now) {
+      (_, none) => not after.backtests.has(key)
+      (none, some(_)) => tx.user_id == ""
+      (some(earlier), some(counted)) =>
+        tx.user_id == "" and earlier == access.with_short_days(counted, none)
+    }
   })
 
   kept_is_final = tx.keeps_rule(
-    "only a job saves a result, which is kept unchanged as long as its backtest",
+    "only a job saves a result, which lasts as long as its backtest and only gains a missing count",
     is_final,
   )
   proved require kept_is_final

@@ -32,8 +32,8 @@ fn backtest(name: Name) -> Private<Backtest> {
   })
 }
 
-fn outcome(spill_days: Size) -> Private<Outcome> {
-  Private("pine", Outcome { firm_energy: 0, spill_days, yearly_energy: [0] })
+fn outcome(spill_days: Size, short_days: Size? = none) -> Private<Outcome> {
+  Private("pine", Outcome { firm_energy: 0, spill_days, yearly_energy: [0], short_days })
 }
 
 // A utility where Ann is the admin and Bo is a planner.
@@ -109,6 +109,18 @@ test "only a job saves a result, which is kept unchanged as long as its backtest
   expect not is_allowed(user, state => state.outcomes.remove(done))
   expect not is_allowed(user, state => state.backtests.remove(done))
   expect not is_allowed(user, state => state.outcomes.put(("pine", "lake", "gone"), outcome(1)))
+}
+
+test "only a job gives an earlier result its short days, and those never change" {
+  user = each("ann", "")
+  expect is_allowed(user, state => state.outcomes.put(done, outcome(0, 5))) == (user == "")
+  expect not is_allowed(user, state => state.outcomes.put(done, outcome(1, 5)))
+
+  var counted = pine_state()
+  counted.outcomes.put(done, outcome(0, 5))
+  for other in [outcome(0, 6), outcome(0)] {
+    expect not is_allowed_from(counted, user, state => state.outcomes.put(done, other))
+  }
 }
 
 test "a utility has at most 500 people, 100 reservoirs and 10,000 backtests" {

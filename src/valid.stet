@@ -2,7 +2,7 @@
 // job prove that it keeps this. None of it runs.
 import server/private_rows { Private }
 import ./curve { Curve }
-import ./simulation { Site, summarize, trace }
+import ./simulation { Outcome, Site, summarize, trace }
 import ./state { BacktestKey, State }
 
 // What a row holds, if it's there and belongs to this utility.
@@ -24,13 +24,19 @@ pub spec fn curves_fit(state: State) -> Bool {
   }
 }
 
+// An earlier release's result has no `short_days` until it's been counted.
+spec fn is_replay(outcome: Outcome, site: Site, curve: Curve) -> Bool {
+  replayed = summarize(site, trace(site, curve))
+  outcome == replayed or outcome == Outcome { ..replayed, short_days: none }
+}
+
 // Every stored result is the replay of its own curve against its own reservoir.
 pub spec fn results_are_replays(state: State) -> Bool {
   every key: BacktestKey {
     if state.outcomes.row(key) is not none {
       inputs(state, key) is some((site, curve))
         and held(state.outcomes.row(key), key.0) is some(outcome)
-        and outcome == summarize(site, trace(site, curve))
+        and is_replay(outcome, site, curve)
     }
   }
 }

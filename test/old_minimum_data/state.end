@@ -1,0 +1,2 @@
+
+3350278229 8884 10 2 4979
