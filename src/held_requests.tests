@@ -1,6 +1,9 @@
 // A request is signed in when its headers arrive, and its sender chooses when the rest does.
-import server/scenarios { Reply, TestClient, anonymous, as_user, write }
-import ./clients { add_reservoir, found_utility, password_change, sign_up, with_server }
+import server/scenarios { Reply, TestClient, anonymous, as_user, served_routes, write }
+import ./clients {
+  add_reservoir, await_result, copy_body, flat_curve, found_utility, log_in, password_change,
+  sample_reservoir, sign_up, submit_flat, with_server,
+}
 
 with scenarios
 
@@ -8,12 +11,14 @@ fn new_token(name: Str) -> Text {
   anonymous().post("/login", "name={name}&password={name}+password", :form).text_at("token")
 }
 
-// Sends all but the last byte of a request, whose body has to end with "}".
+// Sends all but the last byte of a request, whose body has to end with "}". Its idempotency key is
+// the connection's name.
 fn hold(connection: Str, token: Str, method: Str, path: Str, body: Str = `{}`) {
   head = [
     "{method} {path} HTTP/1.1",
     "Host: localhost",
     "Authorization: Bearer {token}",
+    "Idempotency-Key: {connection}",
     "Content-Type: application/json",
     "Content-Length: {body.size}",
   ]
@@ -38,5 +43,72 @@ test "a read that's held across a change of password doesn't list what's stored 
     reply = finish("thief")
     expect not reply.contains("Secret")
     expect reply.status() == 401
+  })
+}
+
+// A body that the route accepts. Those that need none ignore it.
+fn body_for(method: Str, route: Str) -> Text {
+  match (method, route.cut_last('/').1 else "") {
+    ("POST", "utilities") => `{"name":"Secret"}`
+    ("POST", "reservoirs") => sample_reservoir("Secret")
+    ("POST", "copies") => copy_body("Secret", :single(1))
+    ("POST", "backtests") => flat_curve("Secret", 500)
+    ("POST", "password") => password_change("ann password", "a thief's own password")
+    ("PUT", _) => `{"role":"planner"}`
+    else => `{}`
+  }
+}
+
+type Ending = new_password | logout | twenty_more_sign_ins
+
+// Ends the sign-in that has this token, and returns another of ann's.
+fn end_sign_in(ending: Ending, ann: TestClient, token: Str) -> TestClient {
+  match ending {
+    :new_password => return change_password(ann)
+    :logout => _ = anonymous().with_header("authorization", "Bearer {token}").post("/logout", "")
+    :twenty_more_sign_ins => for _ in 0..20 { _ = log_in("ann") }
+  }
+
+  log_in("ann")
+}
+
+// The held write is also a repeat of the one that's made meanwhile, so it could get that one's
+// reply.
+test "on every route, a request whose sign-in ends before it's complete gets only 401" {
+  set_time_limit(5m)
+  ending = each(Ending.all)
+  with_server(() => {
+    (ann, _) = (sign_up("ann"), sign_up("bo"))
+    pine = found_utility(ann, "Pine PUD")
+    lake = add_reservoir(ann, pine, "Pine Lake")
+    backtest = submit_flat(ann, lake, "Half full", 500)
+    _ = await_result(ann, backtest)
+
+    routes = served_routes().filter(((_, route)) => route is not "/join" | "/login" | "/healthz")
+    paths = routes.map(((_, route)) => {
+      route
+        .replace("/utilities/:utility/reservoirs/:reservoir/backtests/:backtest", backtest)
+        .replace("/utilities/:utility/reservoirs/:reservoir", lake)
+        .replace("/utilities/:utility", pine)
+        .replace(":name", "bo")
+    })
+
+    expect not paths.any(path => path.contains(":"))  // A new kind of id needs a line above.
+
+    token = new_token("ann")
+    for at, (method, route) in routes {
+      hold("held-{at}", token, method, paths[at], body_for(method, route))
+    }
+
+    renewed = end_sign_in(ending, ann, token)
+    for at, (method, route) in routes {
+      if method is "POST" | "PUT" and route.starts_with("/utilities") {
+        keyed = renewed.with_header("idempotency-key", "held-{at}")
+        expect keyed.call(method, paths[at], body_for(method, route)).status() < 300
+      }
+    }
+
+    let_in = List.filled_by(routes.size, at => (routes[at], finish("held-{at}").status()))
+    expect let_in.filter(((_, status)) => status != 401) == []
   })
 }
