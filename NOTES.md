@@ -39,6 +39,8 @@ None.
     were stored before there were minimums.
 19. `short_days` is exactly the number of days in the trace that release less than the minimum. Until
     that's known it's null, and never a false 0.
+20. Once my password is changed or I've logged out, the ended sign-in sees nothing that's stored
+    afterward, even by a request that it began earlier.
 
 ## Other rules
 

@@ -2,7 +2,9 @@
 // caller themselves.
 import error
 import server/http
+import server/marks
 import server/private_rows { Private, Reader }
+import server/rules
 import server/saved_state { Tx }
 import ./curve { Curve }
 import ./simulation { Outcome, Site }
@@ -25,6 +27,28 @@ pub fn writer_for(state: State, tx: Tx, utility: Str) -> Viewer {
   admit(state, utility, tx.user_id)
 }
 
+// Runs a route's read of the stored rows.
+pub fn read<T: Copy + Owned>(
+  request: http.Request,
+  caller: http.SignedIn<Text>,
+  look: pure fn(State) -> T fails error.Error allowing marks.Rows,
+) -> T {
+  saved_state.read(request, state_for(caller), look)
+}
+
+// The rows as they were at a moment when the caller was still signed in. A request is signed in as
+// it begins, and its sender can then hold it back, so that has to be checked again.
+fn state_for(caller: http.SignedIn<Text>) -> Frozen<State> {
+  state = database.state()
+
+  // This comes second, so the sign-in outlasted all that's in `state`.
+  if not database.members().list_sessions(rules.caller(caller)).any(session => session.is_current) {
+    fail error.new(401, "the session has ended")
+  }
+
+  state
+}
+
 // Makes a route's change to a utility. A repeat of a request gets its first reply without running
 // `change`, so this also turns away someone who has left since.
 pub fn write(
@@ -33,7 +57,7 @@ pub fn write(
   utility: Str,
   change: saved_state.Edit<State, http.Response>,
 ) -> http.Response {
-  _ = viewer_for(database.state(), caller, utility)
+  _ = viewer_for(state_for(caller), caller, utility)
   database.write(request, caller, change)
 }
 

@@ -13,7 +13,7 @@ import ./fields
 import ./paging { Page, Wanted }
 import ./replays
 import ./simulation { Outcome }
-import ./state { Backtest, database, Name, ReservoirKey, standing, State }
+import ./state { Backtest, Name, ReservoirKey, standing, State }
 import ./valid
 
 pub fn add_routes(edit router: http.Router<Text>) {
@@ -118,7 +118,7 @@ fn show(
   reservoir: Str,
   backtest: Str,
 ) -> Details {
-  database.read(request, state => shown(state, caller, utility, reservoir, backtest))
+  access.read(request, caller, state => shown(state, caller, utility, reservoir, backtest))
 }
 
 pub fn shown(
@@ -154,7 +154,7 @@ fn list(
   reservoir: Str,
   wanted: Wanted,
 ) -> Page<Summary> {
-  database.read(request, state => {
+  access.read(request, caller, state => {
     viewer = access.viewer_for(state, caller, utility)
     viewer.require_reservoir(state, reservoir)
     rows = state.backtests.all().under((utility, reservoir)).reversed()
@@ -174,7 +174,7 @@ fn ranking(
   reservoir: Str,
   wanted: Wanted,
 ) -> Page<Ranked> {
-  database.read(request, state => {
+  access.read(request, caller, state => {
     viewer = access.viewer_for(state, caller, utility)
     viewer.require_reservoir(state, reservoir)
     rows = state.outcomes.all_by(it => it.standing).under((utility, reservoir))

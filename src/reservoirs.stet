@@ -13,7 +13,7 @@ import ./fields
 import ./inflow { InflowRecord }
 import ./paging { Page, Wanted }
 import ./simulation { Site }
-import ./state { database, Name, Reservoir, State }
+import ./state { Name, Reservoir, State }
 import ./water { AcreFeet, Dam }
 
 pub fn add_routes(edit router: http.Router<Text>) {
@@ -141,7 +141,7 @@ fn list(
   utility: Str,
   wanted: Wanted,
 ) -> Page<ReservoirView> {
-  database.read(request, state => {
+  access.read(request, caller, state => {
     viewer = access.viewer_for(state, caller, utility)
     rows = state.reservoirs.all().under(utility)
     Page(
@@ -155,7 +155,7 @@ fn list(
 }
 
 fn show(caller: SignedIn<Text>, request: Request, utility: Str, reservoir: Str) -> ReservoirView {
-  database.read(request, state => shown(state, caller, utility, reservoir))
+  access.read(request, caller, state => shown(state, caller, utility, reservoir))
 }
 
 pub fn shown(state: State, caller: SignedIn<Text>, utility: Str, reservoir: Str) -> ReservoirView {

@@ -8,7 +8,7 @@ import server/verbs { Verbs }
 import ./access
 import ./curve { Curve }
 import ./simulation { Outcome, Site }
-import ./state { database, State }
+import ./state { State }
 import ./water { Day }
 
 pub fn add_routes(edit router: http.Router<Text>) {
@@ -26,7 +26,7 @@ fn download(
   backtest: Str,
 ) -> Response {
   (site, curve, outcome) =
-    database.read(request, state => inputs(state, caller, utility, reservoir, backtest))
+    access.read(request, caller, state => inputs(state, caller, utility, reservoir, backtest))
 
   sheet = request.compute(() => {
     days = simulation.trace(site, curve)

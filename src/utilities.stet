@@ -40,7 +40,7 @@ fn found(caller: SignedIn<Text>, request: Request, new: NewUtility) -> Response 
 
 // Lists the utilities that the caller is in.
 fn list(caller: SignedIn<Text>, request: Request, wanted: Wanted) -> Page<UtilityView> {
-  places = database.read(request, state => {
+  places = access.read(request, caller, state => {
     rows = state.people.all_with_key(it => it.member, caller.id)
     rows.page<(Text, Utility, Role)>(wanted.from, wanted.limit, ((id, _), person) => {
       viewer = access.viewer_for(state, caller, id)
@@ -67,7 +67,7 @@ fn list_people(
   utility: Str,
   wanted: Wanted,
 ) -> Page<PersonView> {
-  database.read(request, state => {
+  access.read(request, caller, state => {
     viewer = access.viewer_for(state, caller, utility)
     Page(
       state.people.all().under(utility).page<PersonView>(wanted.from, wanted.limit, (_, stored) => {
