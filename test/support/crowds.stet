@@ -51,18 +51,6 @@ pub fn check_sweeps(memory: Setting, people: Int, least: Int, is_killed: Bool) {
   filling.discard(server)
 }
 
-// Stores 60-year lakes until one is refused, and returns the others.
-fn upload_until_refused(api: web.Client) -> List<Url> {
-  var lakes = List<Url>()
-  body = pine_lake(60, _ => 60)
-  loop {
-    utility = found_utility(api)
-    for _ in 0..100 {
-      lakes.push(store(api, "{utility}/reservoirs", body) else return lakes)
-    }
-  }
-}
-
 fn check_firm_energy(api: web.Client, backtest: Url) {
   if not api.get(backtest).text().contains(`"firm_energy_kwh":45625.00,`) {
     panic("the firm energy is wrong")
@@ -79,7 +67,7 @@ pub fn check_uploads(memory: Setting, least: Int) {
   await_results(bo, lake, 1)
   check_firm_energy(bo, first)
 
-  var lakes = upload_until_refused(ann)
+  var lakes = filling.upload_until_refused(ann)
   Log.line("{lakes.size} lakes were accepted in {memory}")
   if lakes.size < least { panic("too few lakes were accepted") }
   check_can_download("bo", first)

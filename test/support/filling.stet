@@ -97,6 +97,18 @@ pub fn flat_curve(target: Int, name: Str = "Flat") -> Text {
   json.object().put("name", name).put("targets", List.filled(365, target)).finish()
 }
 
+// Stores 60-year lakes until one is refused, and returns the others.
+pub fn upload_until_refused(api: web.Client) -> List<Url> {
+  var lakes = List<Url>()
+  body = pine_lake(60, _ => 60)
+  loop {
+    utility = found_utility(api)
+    for _ in 0..100 {
+      lakes.push(store(api, "{utility}/reservoirs", body) else return lakes)
+    }
+  }
+}
+
 fn count_done(api: web.Client, lake: Url) -> Int {
   var done = 0, from = ""
   loop {
