@@ -37,5 +37,8 @@ fn count(edit state: State, key: BacktestKey) {
   if not is_uncounted(state, key) { return }
   stored = state.outcomes.get(key) else panic("an uncounted result is stored")
   (site, curve) = access.replay_inputs(state, key) else panic("a result has its backtest")
-  state.outcomes.put(key, access.with_short_days(stored, simulation.count_short_days(site, curve)))
+  state.outcomes.put(
+    key,
+    access.with_short_days(stored, simulation.outcome_of(site, curve).short_days),
+  )
 }

@@ -107,26 +107,6 @@ pub fn trace(site: Site, curve: Curve) -> List<Day> {
   days
 }
 
-// This holds just one day at a time, so it works on a server that has no room for a trace.
-pub fn count_short_days(site: Site, curve: Curve) -> Size {
-  require curve.fits(site.dam)
-  claim never panics
-  claim result == trace(site, curve).count(day => day.release < site.dam.minimum_release)
-
-  spec days = trace(site, curve)
-  var short_days = 0, storage = site.initial_storage
-  for at, inflow in site.record.inflows {
-    invariant storage == if at == 0 { site.initial_storage } else { days[at - 1].ending_storage }
-    invariant short_days == days[..at].count(day => day.release < site.dam.minimum_release)
-
-    day = site.dam.run_day(storage, inflow, curve.target_on(site.record.date_at(at)))
-    if day.release < site.dam.minimum_release { short_days += 1 }
-    storage = day.ending_storage
-  }
-
-  short_days
-}
-
 // How energy is rated never moves any water.
 pub proof fn rating_moves_no_water(site: Site, other: Site, curve: Curve) {
   require curve.fits(site.dam)
@@ -197,6 +177,81 @@ pub fn Outcome.adds_up(self, site: Site, days: [Day]) -> Bool {
   self == summary or self == Outcome { ..summary, short_days: none }
 }
 
+// Sums up a replay while holding just a year of its days. A whole trace takes several megabytes,
+// which a full server may need for a download.
+pub fn outcome_of(site: Site, curve: Curve) -> Outcome {
+  require curve.fits(site.dam)
+  claim never panics
+  claim terminates
+  claim result == summarize(site, trace(site, curve))
+
+  spec whole = trace(site, curve)
+  spec summary = summarize(site, whole)
+  var yearly_energy = List<Kwh>(), spill_days = 0, short_days = 0, storage = site.initial_storage
+  for year in 0..site.record.year_count() {
+    invariant storage == storage_before(site, whole, site.record.year_start(year))
+    invariant yearly_energy == summary.yearly_energy[..year]
+    invariant spill_days == whole[..site.record.year_start(year)].count(day => day.spill > 0)
+    invariant short_days
+      == whole[..site.record.year_start(year)].count(day => day.release < site.dam.minimum_release)
+
+    proof inflow.years_are_whole(site.record, year)
+    days = trace_between(
+      site,
+      curve,
+      site.record.year_start(year),
+      site.record.year_start(year + 1),
+      storage,
+    )
+    yearly_energy.push(site.energy_in(days))
+    spill_days += days.count(day => day.spill > 0)
+    short_days += days.count(day => day.release < site.dam.minimum_release)
+    storage = days[days.size - 1].ending_storage
+  }
+
+  firm_energy = yearly_energy.min() else panic("a record has at least one year")
+  Outcome { firm_energy, spill_days, yearly_energy, short_days }
+}
+
+spec fn storage_before(site: Site, days: [Day], at: Int) -> Int {
+  if at == 0 { site.initial_storage } else { days[at - 1].ending_storage }
+}
+
+// The part of the trace from `start` up to `end`, given the storage that it begins with.
+fn trace_between(
+  site: Site,
+  curve: Curve,
+  start: Size,
+  end: Size,
+  starting_storage: AcreFeet,
+) -> List<Day> {
+  require start <= end <= site.record.inflows.size
+  proved require curve.fits(site.dam)
+  proved require starting_storage == storage_before(site, trace(site, curve), start)
+  claim never panics
+  claim terminates
+  claim result == trace(site, curve)[start..end]
+
+  spec whole = trace(site, curve)
+  var days = List<Day>(), storage = starting_storage
+  days.reserve(end - start)
+  for at in start..end {
+    invariant storage == storage_before(site, whole, at)
+    invariant days == whole[start..at]
+
+    day = site.dam.run_day(
+      storage,
+      site.record.inflows[at],
+      curve.target_on(site.record.date_at(at)),
+    )
+    prove day == whole[at]
+    days.push(day)
+    storage = day.ending_storage
+  }
+
+  days
+}
+
 // An outcome, with the site and the curve that it came from. The site is large, so copies share it.
 pub type Replayed {
   pub readonly site: Frozen<Site>,
@@ -209,6 +264,6 @@ pub fn replay(take site: Frozen<Site>, take curve: Curve) -> Replayed {
   require curve.fits(site.dam)
   claim never panics
 
-  outcome = summarize(site, trace(site, curve))
+  outcome = outcome_of(site, curve)
   Replayed { site, curve, outcome }
 }

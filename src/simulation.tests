@@ -57,7 +57,7 @@ fn expect_same_as_model(site: Site, targets: Targets) {
   for at, day in days { expect (site.record.date_at(at), day) == expected.days[at] }
 
   expect summarize(site, days) == expected.outcome
-  expect some(count_short_days(site, Curve { targets })) == expected.outcome.short_days
+  expect outcome_of(site, Curve { targets }) == expected.outcome
   for year, first_day in expected.year_starts {
     expect site.record.date_at(site.record.year_start(year)) == first_day
   }
