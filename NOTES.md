@@ -79,6 +79,8 @@ None.
   fields that came with it, such as `minimum_release` or `short_days`.
 - Backtests that tie on firm energy and spill days share a rank, and the earlier one is listed first.
 - A queued backtest's trace gets 409.
+- A long trace has no `Content-Length`. It breaks off, without its last chunk, if the backtest is
+  deleted or the caller loses access while it's being sent.
 - Each person's curves are replayed one at a time, so their own single run waits for their own
   sweep, even one for another utility. Among the people who are waiting, utilities take turns.
 - A replay that fails stays queued and is tried again for ever, up to ten minutes apart. Its

@@ -80,7 +80,9 @@ spec fn is_right(site: Site, curve: Curve, days: [Day], at: Int) -> Bool {
     and day.meets_minimum(site.dam)
 }
 
-// Returns one day for each inflow in the record.
+// Returns one day for each inflow in the record. This and `summarize` say what a replay is. The
+// server runs `trace_between` and `outcome_of`, which are proved to give the same in far less
+// memory.
 pub fn trace(site: Site, curve: Curve) -> List<Day> {
   require curve.fits(site.dam)
   claim never panics
@@ -168,17 +170,7 @@ pub fn summarize(site: Site, days: [Day]) -> Outcome {
   }
 }
 
-// Whether a stored outcome is the summary of these days, as far as it goes.
-pub fn Outcome.adds_up(self, site: Site, days: [Day]) -> Bool {
-  require days.size == site.record.inflows.size
-  require days.all(day => day.is_within(site.dam))
-
-  summary = summarize(site, days)
-  self == summary or self == Outcome { ..summary, short_days: none }
-}
-
-// Sums up a replay while holding just a year of its days. A whole trace takes several megabytes,
-// which a full server may need for a download.
+// Sums up a replay while holding just a year of its days.
 pub fn outcome_of(site: Site, curve: Curve) -> Outcome {
   require curve.fits(site.dam)
   claim never panics
@@ -218,7 +210,7 @@ spec fn storage_before(site: Site, days: [Day], at: Int) -> Int {
 }
 
 // The part of the trace from `start` up to `end`, given the storage that it begins with.
-fn trace_between(
+pub fn trace_between(
   site: Site,
   curve: Curve,
   start: Size,
@@ -226,25 +218,29 @@ fn trace_between(
   starting_storage: AcreFeet,
 ) -> List<Day> {
   require start <= end <= site.record.inflows.size
-  proved require curve.fits(site.dam)
-  proved require starting_storage == storage_before(site, trace(site, curve), start)
+  require curve.fits(site.dam), site.dam.holds(starting_storage)
   claim never panics
   claim terminates
-  claim result == trace(site, curve)[start..end]
+  claim result.size == end - start and result.all(day => day.is_within(site.dam))
+  claim if starting_storage == storage_before(site, trace(site, curve), start) {
+    result == trace(site, curve)[start..end]
+  }
 
   spec whole = trace(site, curve)
+  spec is_on_track = starting_storage == storage_before(site, whole, start)
   var days = List<Day>(), storage = starting_storage
   days.reserve(end - start)
   for at in start..end {
-    invariant storage == storage_before(site, whole, at)
-    invariant days == whole[start..at]
+    invariant if is_on_track {
+      storage == storage_before(site, whole, at) and days == whole[start..at]
+    }
 
     day = site.dam.run_day(
       storage,
       site.record.inflows[at],
       curve.target_on(site.record.date_at(at)),
     )
-    prove day == whole[at]
+    prove if is_on_track { day == whole[at] }
     days.push(day)
     storage = day.ending_storage
   }

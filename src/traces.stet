@@ -2,41 +2,56 @@
 // reservoir never change, and replaying them is quicker than sending the result.
 import csv
 import error
-import server/http { Request, Response, SignedIn }
+import server/http { Request, SignedIn }
 import server/sheets
 import server/verbs { Verbs }
 import ./access
 import ./curve { Curve }
 import ./simulation { Outcome, Site }
 import ./state { State }
-import ./water { Day }
+import ./water { AcreFeet, Day }
 
 pub fn add_routes(edit router: http.Router<Text>) {
-  router.read(
+  router.stream(
     "GET /utilities/:utility/reservoirs/:reservoir/backtests/:backtest/trace.csv",
     download,
   )
 }
 
+// A trace has up to 7 MB, which a full server can't spare, so it's sent in parts of this many days.
+const part_size = 1_500
+
+// Where the next part begins.
+data Place { at: Size, storage: AcreFeet }
+
+// Each part reads the rows again, so that a slow client doesn't hold a copy of the record.
 fn download(
   caller: SignedIn<Text>,
+  edit out: http.Stream,
   request: Request,
   utility: Str,
   reservoir: Str,
   backtest: Str,
-) -> Response {
-  (site, curve, outcome) =
-    access.read(request, caller, state => inputs(state, caller, utility, reservoir, backtest))
-
-  sheet = request.compute(() => {
-    days = simulation.trace(site, curve)
-
-    // A release that changes the simulation has to replace the saved results too.
-    if not outcome.adds_up(site, days) { panic("a trace adds up to its saved result") }
-    sheet_of(site, days)
+) {
+  first = access.read(request, caller, state => {
+    (site, curve, outcome) = inputs(state, caller, utility, reservoir, backtest)
+    check_adds_up(site, curve, outcome)
+    Place { at: 0, storage: site.initial_storage }
   })
 
-  sheets.download("trace-{backtest}.csv", sheet)
+  headers = sheets.download("trace-{backtest}.csv", csv.Writer.for_programs(','))
+  out.send_with(headers, to => {
+    var next: Place? = first
+    while next is some(place) {
+      (text, following) = access.read(request, caller, state => {
+        (site, curve, _) = inputs(state, caller, utility, reservoir, backtest)
+        part_from(site, curve, place)
+      })
+
+      to.add(text)
+      next = following
+    }
+  })
 }
 
 // All that a trace is made from.
@@ -54,10 +69,29 @@ pub fn inputs(
   (viewer.reservoir(state, reservoir).site, found.curve, done)
 }
 
-// Every cell is a date or a number, so none needs guarding from a spreadsheet.
-fn sheet_of(site: Site, days: [Day]) -> csv.Writer {
+// A release that changes the simulation has to replace the saved results too.
+fn check_adds_up(site: Site, curve: Curve, saved: Outcome) {
+  replayed = simulation.outcome_of(site, curve)
+  if saved != replayed and saved != Outcome { ..replayed, short_days: none } {
+    panic("a trace adds up to its saved result")
+  }
+}
+
+// Returns a part's CSV, and where the next one begins, if there is one.
+fn part_from(site: Site, curve: Curve, place: Place) -> (Text, Place?) {
+  end = min(place.at + part_size, site.record.inflows.size)
+  days = simulation.trace_between(site, curve, place.at, end, place.storage)
+
+  // Every cell is a date or a number, so none needs guarding from a spreadsheet.
   var sheet = csv.Writer.for_programs(',')
-  shows_rate = site.rating is :by_storage(_)
+  if place.at == 0 { write_headings(edit sheet, site) }
+  for offset, day in days { write_day(edit sheet, site, place.at + offset, day) }
+
+  if end == site.record.inflows.size { return (sheet.take_text(), none) }
+  (sheet.take_text(), Place { at: end, storage: days[days.size - 1].ending_storage })
+}
+
+fn write_headings(edit sheet: csv.Writer, site: Site) {
   for heading in [
     "date", "starting_storage", "inflow", "release", "spill", "ending_storage", "target",
     "energy_kwh",
@@ -65,26 +99,24 @@ fn sheet_of(site: Site, days: [Day]) -> csv.Writer {
     sheet.write_cell(heading)
   }
 
-  if shows_rate { sheet.write_cell("kwh_per_acre_foot") }
+  if site.rating is :by_storage(_) { sheet.write_cell("kwh_per_acre_foot") }
   sheet.end_row()
+}
 
-  for at, day in days {
-    sheet.write_cell("{site.record.date_at(at)}")
-    for volume in [
-      day.starting_storage,
-      day.inflow,
-      day.release,
-      day.spill,
-      day.ending_storage,
-      day.target,
-    ] {
-      sheet.write_cell("{volume}")
-    }
-
-    sheet.write_cell("{site.energy_on(day)}")
-    if shows_rate { sheet.write_cell("{site.rate_on(day)}") }
-    sheet.end_row()
+fn write_day(edit sheet: csv.Writer, site: Site, at: Int, day: Day) {
+  sheet.write_cell("{site.record.date_at(at)}")
+  for volume in [
+    day.starting_storage,
+    day.inflow,
+    day.release,
+    day.spill,
+    day.ending_storage,
+    day.target,
+  ] {
+    sheet.write_cell("{volume}")
   }
 
-  sheet
+  sheet.write_cell("{site.energy_on(day)}")
+  if site.rating is :by_storage(_) { sheet.write_cell("{site.rate_on(day)}") }
+  sheet.end_row()
 }
