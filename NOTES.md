@@ -41,6 +41,9 @@ None.
     that's known it's null, and never a false 0.
 20. Once my password is changed or I've logged out, the ended sign-in sees nothing that's stored
     afterward, even by a request that it began earlier.
+21. With `STET_MEMORY` of at least 128M and room on the disk, however much anyone stores, a curve
+    that's accepted gets its result without a restart or a deletion, and I can still log in and
+    download my traces.
 
 ## Other rules
 
@@ -73,6 +76,8 @@ None.
 - A copy that would pass a limit is refused whole. If it would pass both the limit on waiting replays
   and another, it gets the 429, as a single curve does.
 - A large copy needs its memory all at once, so it can get 503 or 507 while single curves still fit.
+- A full server's 507 comes after a request's 400, 403 or 404, and before a limit's 409 or 429. A
+  repeat of a write that was accepted still gets its first reply.
 - Once memory is half full, a reply of over 2,000 bytes, as for a long table, isn't kept. A repeat
   under its `Idempotency-Key` then gets 409 `already_done`, and stores nothing more.
 - A repeat gets its first reply unchanged, so one that was first sent before an upgrade lacks the

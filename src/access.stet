@@ -123,6 +123,12 @@ pub fn replay_inputs(state: State, key: BacktestKey) -> (Site, Curve)? {
   (site, open_row(reader, backtest).curve)
 }
 
+// How long a reservoir's record is, which says how much room its results take. This asks for no
+// caller, so package.stet lets only src/room use it.
+pub fn years_in(stored: Private<Reservoir>) -> Int {
+  open_row(private_rows.read_as(stored.owner), stored).site.record.year_count()
+}
+
 // The same result with another count. It stays private, so this asks for no caller.
 pub fn with_short_days(stored: Private<Outcome>, short_days: Size?) -> Private<Outcome> {
   outcome = open_row(private_rows.read_as(stored.owner), stored)

@@ -12,6 +12,7 @@ import ./energy { Kwh }
 import ./fields
 import ./paging { Page, Wanted }
 import ./replays
+import ./room
 import ./simulation { Outcome }
 import ./state { Backtest, Name, ReservoirKey, standing, State }
 import ./valid
@@ -61,12 +62,14 @@ fn submit(
   reservoir: Str,
   new: NewBacktest,
 ) -> Response {
+  space = room.measure()
   access.write(request, caller, utility, (state, tx) => {
     viewer = access.writer_for(state, tx, utility)
     curve = Curve { targets: new.targets }
-    dam = viewer.reservoir(state, reservoir).site.dam
-    fields.check("targets", curve.fits(dam), "must all be from dead_pool to flood_pool_top")
+    site = viewer.reservoir(state, reservoir).site
+    fields.check("targets", curve.fits(site.dam), "must all be from dead_pool to flood_pool_top")
 
+    space.admit_curve(edit state, site.record)
     Accepted(add(edit state, edit tx, (utility, reservoir), new.name, curve)).respond()
   })
 }

@@ -8,6 +8,7 @@ import server/verbs { Verbs }
 import ./access { Viewer }
 import ./backtests
 import ./reservoirs { RatingFields }
+import ./room
 import ./simulation { Site }
 import ./state { BacktestKey, Name, Reservoir, ReservoirKey, State }
 import ./valid { held }
@@ -27,10 +28,16 @@ fn create(
   new: NewCopy,
 ) -> Response {
   rating = new.rating.value.chosen()
+  space = room.measure()
   access.write(request, caller, utility, (state, tx) => {
     viewer = access.writer_for(state, tx, utility)
     site = viewer.reservoir(state, reservoir).site
     reservoirs.check_covers(rating, site.dam)
+    space.admit_reservoir(
+      edit state,
+      site.record,
+      state.backtests.count_under((utility, reservoir)),
+    )
 
     (id, copied) = (tx.new_id(), Reservoir { name: new.name, site: Site { ..site, rating } })
     view = reservoirs.view_of(id, copied)

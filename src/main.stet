@@ -23,14 +23,15 @@ import ./state { database }
 import ./traces
 import ./utilities
 
-// A utility's rows can only be opened for one of its people, or to replay its curve. That takes
-// this claim and those in access.stet. It trusts sign-in, and doesn't follow what a row held once
-// that's been read.
+// A utility's rows can only be opened for one of its people, or to work out and make room for its
+// results. That takes this claim and those in access.stet. It trusts sign-in, and doesn't follow
+// what a row held once that's been read.
 claim never uses private_rows.read_as except [
   access.viewer_for,
   access.writer_for,
   access.replay_inputs,
   access.with_short_days,
+  access.years_in,
 ]
 
 fn add_routes(edit router: http.Router<Text>) {

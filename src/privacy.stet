@@ -43,7 +43,8 @@ pub type Edit =
 
 fn apply(edit state: State, utility: Str, change: Edit) {
   // A new table won't compile until it's listed here, and it needs a case.
-  State { utilities: _, people: _, reservoirs: _, backtests: _, outcomes: _ } = state
+  State { utilities: _, people: _, reservoirs: _, backtests: _, outcomes: _, bytes_admitted: _ } =
+    state
 
   match change {
     :utility(row) => set(edit state.utilities, utility, row)

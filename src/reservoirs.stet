@@ -12,6 +12,7 @@ import ./energy { EnergyTable, KwhPerAcreFoot, Rating }
 import ./fields
 import ./inflow { InflowRecord }
 import ./paging { Page, Wanted }
+import ./room
 import ./simulation { Site }
 import ./state { Name, Reservoir, State }
 import ./water { AcreFeet, Dam }
@@ -126,9 +127,11 @@ pub fn view_of(id: Str, reservoir: Reservoir) -> ReservoirView {
 
 fn create(caller: SignedIn<Text>, request: Request, utility: Str, new: NewReservoir) -> Response {
   rating = new.rating.value.chosen()
+  space = room.measure()
   access.write(request, caller, utility, (state, tx) => {
     _ = access.writer_for(state, tx, utility)
     (id, reservoir) = (tx.new_id(), new.checked(rating))
+    space.admit_reservoir(edit state, reservoir.site.record)
     view = view_of(id, reservoir)
     state.reservoirs.insert((utility, id), Private(utility, reservoir))
     Created(view).respond()

@@ -75,6 +75,9 @@ pub type State {
   pub backtests: store.Table<BacktestKey, Private<Backtest>> = store.Table(),
   pub outcomes: store.Table<BacktestKey, Private<Outcome>, store.InMemory, OutcomeIndexes> =
     store.Table(),
+
+  // The most that all reservoirs and curves so far took when they were added. It never goes down.
+  pub bytes_admitted: Int = 0,
 }
 
 pub State is store.Tables
@@ -94,7 +97,8 @@ pub State is saved_state.Stored {
   // A rule with a message gives the caller 409. The routes keep the others themselves.
   fn rules(before: State, after: State, edit tx: Tx) {
     // A new table won't compile until it's listed here.
-    State { utilities: _, people: _, reservoirs: _, backtests: _, outcomes: _ } = after
+    State { utilities: _, people: _, reservoirs: _, backtests: _, outcomes: _, bytes_admitted: _ } =
+      after
 
     guard_utilities(before, after, edit tx)
     guard_people(before, after, edit tx)

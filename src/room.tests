@@ -1,0 +1,92 @@
+import tasks
+import server/scenarios { set_disk_fault, stored_rows }
+import ./clients {
+  add_reservoir, add_site, await_result, copy_body, flat_curve, found_utility, sample_reservoir,
+  sign_up, submit_flat, with_server,
+}
+import ./curve { Curve }
+import ./replays { Simulator }
+import ./samples { pine_lake }
+import ./simulation { Site }
+import ./water { AcreFeet }
+
+const limit = 100_000_000
+const full = 60_000_000
+
+// What's stored makes no difference to it.
+shared type FakeMemory { in_use: Int = 0 }
+
+FakeMemory is Memory {
+  fn usage(self) -> Usage? { Usage { limit, in_use: @in_use } }
+}
+
+fn FakeMemory.set(edit self, in_use: Int) { @in_use = in_use }
+
+with scenarios, Memory = FakeMemory {}
+
+test "a full server refuses reservoirs, copies and curves whole, until there's room again" {
+  with_server(() => {
+    ann = sign_up("ann")
+    pine = found_utility(ann, "Pine PUD")
+    lake = add_reservoir(ann, pine, "Pine Lake")
+    _ = await_result(ann, submit_flat(ann, lake, "Half full", 500))
+    (path, body) = each(
+      ("{pine}/reservoirs", sample_reservoir("Pond")),
+      ("{lake}/copies", copy_body("Copy", :single(1))),
+      ("{lake}/backtests", flat_curve("Low", 100)),
+    )
+
+    retrying = ann.with_header("idempotency-key", "1")
+    Memory.set(full)
+    before = stored_rows()
+    refused = retrying.post(path, body)
+    expect refused.status() == 507 and refused.text_at("error") == "full"
+    expect stored_rows() == before
+
+    Memory.set(full - 20_000)
+    accepted = retrying.post(path, body)
+    expect accepted.status() < 300
+
+    Memory.set(full)
+    expect retrying.post(path, body).body == accepted.body
+  })
+}
+
+test "uploads that arrive together don't each get the same room" {
+  with_server(() => {
+    ann = sign_up("ann")
+    pine = found_utility(ann, "Pine PUD")
+    Memory.set(full - 40_000)  // Each takes 11,579 bytes.
+    set_disk_fault(:slow(1s))
+    statuses =
+      tasks.map_index(10, i => ann.post("{pine}/reservoirs", sample_reservoir("{i}")).status())
+    expect statuses.sorted() == [201, 201, 201, 507, 507, 507, 507, 507, 507, 507]
+  })
+}
+
+data SlowSimulator {}
+
+SlowSimulator is Simulator {
+  fn replay(self, site: Frozen<Site>, curve: Curve) -> Simulator.replay {
+    _ = tasks.sleep(10s)
+    Simulator.replay(site, curve)
+  }
+}
+
+test "a queued curve keeps room for its result, by the length of its record"
+    with Simulator = SlowSimulator {} {
+  // A result takes 110 bytes for one year, and 200 for ten.
+  (day_count, fitting) = each((365, 9), (3_653, 5))
+  with_server(() => {
+    ann = sign_up("ann")
+    site = pine_lake(List<AcreFeet>.filled(day_count, 60))
+    lake = add_site(ann, found_utility(ann, "Pine PUD"), site)
+    Memory.set(full - curve_bytes - 1_000)
+    backtests = List.filled_by(fitting, i => submit_flat(ann, lake, "{i}", 500))
+    expect ann.post("{lake}/backtests", flat_curve("one more", 500)).status() == 507
+
+    // From now on, the result would be part of what's in use.
+    _ = await_result(ann, backtests[0])
+    _ = submit_flat(ann, lake, "one more", 500)
+  })
+}
