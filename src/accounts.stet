@@ -6,6 +6,7 @@ import server/account { Password }
 import server/http { Anyone, NoLimit, Request, Response, SignedIn }
 import server/members
 import server/verbs { Verbs }
+import ./room
 import ./state { database }
 
 pub fn add_routes(edit router: http.Router<Text>) {
@@ -21,6 +22,7 @@ pub fn add_routes(edit router: http.Router<Text>) {
 
 // server/members limits the rate of these two itself.
 fn join(_: Anyone<NoLimit>, request: Request) -> Response {
+  room.require_some()
   members.sign_up_by_name(request, database)
 }
 

@@ -9,6 +9,9 @@ import ./state { database, State }
 // Reservoirs and curves may bring the memory in use up to this share of its limit.
 const full_percent = 60
 
+// Accounts, utilities, people and idempotency keys are small, so they may go on a little longer.
+const overfull_percent = 65
+
 // These were measured, and are for the largest numbers and names. A result's is what it takes
 // beyond its job, which is removed as it's saved.
 const curve_bytes = 5_000
@@ -57,6 +60,12 @@ pub fn Room.admit_reservoir(self, edit state: State, record: InflowRecord, curve
 pub fn Room.admit_curve(self, edit state: State, record: InflowRecord) {
   @admit(edit state, curve_bytes, result_bytes(record.year_count()))
 }
+
+// Call this before storing anything small that a caller could store without end.
+pub fn Room.require_some(self, state: State) { @require_within(overfull_percent, state, 0) }
+
+// The same, for a change that the library makes.
+pub fn require_some() { measure().require_some(database.state()) }
 
 fn Room.admit(self, edit state: State, bytes_now: Int, bytes_later: Int) {
   @require_within(full_percent, state, bytes_now + bytes_later)

@@ -1,8 +1,8 @@
 import tasks
-import server/scenarios { set_disk_fault, stored_rows }
+import server/scenarios { anonymous, served_routes, set_disk_fault, stored_rows }
 import ./clients {
-  add_reservoir, add_site, await_result, copy_body, flat_curve, found_utility, sample_reservoir,
-  sign_up, submit_flat, with_server,
+  add_person, add_reservoir, add_site, log_in, password_change, await_result, copy_body, flat_curve,
+  found_utility, sample_reservoir, sign_up, submit_flat, with_server,
 }
 import ./curve { Curve }
 import ./replays { Simulator }
@@ -12,6 +12,7 @@ import ./water { AcreFeet }
 
 const limit = 100_000_000
 const full = 60_000_000
+const overfull = 65_000_000
 
 // What's stored makes no difference to it.
 shared type FakeMemory { in_use: Int = 0 }
@@ -88,5 +89,75 @@ test "a queued curve keeps room for its result, by the length of its record"
     // From now on, the result would be part of what's in use.
     _ = await_result(ann, backtests[0])
     _ = submit_flat(ann, lake, "one more", 500)
+  })
+}
+
+test "a server that's full of lakes still takes accounts, utilities and people" {
+  with_server(() => {
+    Memory.set(overfull)
+    ann = sign_up("ann")
+    _ = add_person(ann, found_utility(ann, "Pine PUD"), "bo", "planner")
+  })
+}
+
+test "however full the server is, people sign in, download, change roles and delete" {
+  with_server(() => {
+    ann = sign_up("ann")
+    pine = found_utility(ann, "Pine PUD")
+    lake = add_reservoir(ann, pine, "Pine Lake")
+    bo = add_person(ann, pine, "bo", "admin")
+    backtest = submit_flat(ann, lake, "Half full", 500)
+    Memory.set(limit)
+
+    _ = await_result(log_in("ann"), backtest)
+    expect ann.get("{backtest}/trace.csv").status() == 200
+    expect bo.post("/password", password_change("bo password", "a long password")).status() == 200
+    expect ann.put("{pine}/people/bo", `{"role":"planner"}`).status() == 200
+    for at, path in [backtest, lake, "{pine}/people/bo"] {
+      expect ann.with_header("idempotency-key", "{at}").delete(path).status() == 204
+    }
+  })
+}
+
+// Every table but that of the sign-ins, of which an account has at most 20.
+fn count_rows() -> Int {
+  stored_rows().count(row => not row.table.starts_with("kit_member_sessions"))
+}
+
+test "past 65%, no route adds a row, even an idempotency key" {
+  set_time_limit(2m)
+  with_server(() => {
+    (ann, _) = (sign_up("ann"), sign_up("bo"))
+    pine = found_utility(ann, "Pine PUD")
+    lake = add_reservoir(ann, pine, "Pine Lake")
+    _ = await_result(ann, submit_flat(ann, lake, "Half full", 500))
+    Memory.set(overfull + 1)
+
+    bodies = [
+      `{"name":"Oak PUD"}`,
+      `{"name":"newcomer","password":"a long password"}`,
+      `{"role":"admin"}`,
+      sample_reservoir("Pond"),
+      flat_curve("Low", 100),
+      copy_body("Copy", :single(1)),
+    ]
+
+    (before, person) = (count_rows(), each("ann", "bo"))
+    for at, (method, route) in served_routes() {
+      if method is "GET" | "DELETE" { continue }
+      path = route
+        .replace("/utilities/:utility/reservoirs/:reservoir", lake)
+        .replace("/utilities/:utility", pine)
+        .replace(":name", person)
+      expect not path.contains(":")  // A route with a new kind of id needs a line above.
+
+      client = log_in("ann")
+      for i, body in bodies {
+        _ = client.with_header("idempotency-key", "{at}-{i}").call(method, path, body)
+        _ = client.call(method, path, body)
+      }
+
+      expect (route, count_rows()) == (route, before)
+    }
   })
 }

@@ -9,6 +9,7 @@ import server/verbs { Verbs }
 import ./access
 import ./founding
 import ./paging { Page, Wanted }
+import ./room
 import ./state { database, Name, Person, Role, Utility }
 
 pub fn add_routes(edit router: http.Router<Text>) {
@@ -29,7 +30,9 @@ fn found(caller: SignedIn<Text>, request: Request, new: NewUtility) -> Response 
 
   code = json.try_decode<Text>(new.code?.text() else "null")
   settings.Given<founding.Policy>.get().require_code(code)
+  space = room.measure()
   database.write(request, caller, (state, tx) => {
+    space.require_some(state)
     id = tx.new_id()
     founder = tx.members.get(tx.user_id) else panic("a caller is a member")
     state.utilities.insert(id, Private(id, Utility { name: new.name, founder: founder.id }))
@@ -88,6 +91,7 @@ fn set_person(
   name: Str,
   new: NewRole,
 ) -> Response {
+  (space, has_key) = (room.measure(), request.header("idempotency-key") is not none)
   access.write(request, caller, utility, (state, tx) => {
     access.writer_for(state, tx, utility).require_admin()
     member = error.found(tx.members.any_by_name(name))
@@ -100,6 +104,9 @@ fn set_person(
       )
     }
 
+    // A change of role takes no room by itself, so an admin can make one however full the server
+    // is.
+    if has_key or not state.is_in(utility, member.id) { space.require_some(state) }
     state.people.put((utility, member.id), Private(utility, Person {
       name: member.name,
       role: new.role,
