@@ -129,3 +129,16 @@ pub fn check_mix(habits: [Habit], room_percent: Int, is_killed: Bool) {
   check_can_download("bo", backtest)
   filling.discard(server)
 }
+
+// A server that's full of these still has room for an account, and has to after a restart too.
+pub fn check_restart_is_no_fuller(habit: Habit) {
+  var server = filling.start("128M")
+  ann = enter("/join", "ann")
+  for _ in 0..3 {
+    for one in sweep(ann, found_utility(ann), habit) { await_results(ann, one.lake, one.curves) }
+  }
+
+  server = filling.restart(server, "128M")
+  _ = enter("/join", "bo")
+  filling.discard(server)
+}
