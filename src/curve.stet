@@ -8,6 +8,19 @@ pub type Targets = List<AcreFeet> where 365 <= it.size <= 366, "must have 365 or
 
 pub data Curve { targets: Targets }
 
+pub data SavedCurve { targets: Targets }
+
+// This frees the spare room that a list is read back with, as `InflowRecord` does.
+pub Curve is StandIn {
+  fn stand_in(self) -> SavedCurve { SavedCurve { targets: @targets } }
+
+  fn from_stand_in(take saved: SavedCurve) -> Curve? {
+    var targets = take saved.targets
+    targets.shrink_to_fit()
+    Curve { targets }
+  }
+}
+
 // Whether every target is from the dead pool to the flood-pool top.
 pub fn Curve.fits(self, dam: Dam) -> Bool { @targets.all(target => dam.holds(target)) }
 
