@@ -91,7 +91,7 @@ fn store_keys_until_refused(api: web.Client, utility: Url, name: Str) {
 
 // Fills the server with lakes, and then frees this share of them. The less is freed, the fewer
 // replays there are to wait for.
-fn leave_room(percent: Int) {
+pub fn leave_room(percent: Int) {
   ann = enter("/join", "ann")
   lakes = filling.upload_until_refused(ann)
   for lake in lakes[..lakes.size * percent / 100] {
