@@ -15,8 +15,9 @@ import server/saved_state { Tx }
 import server/work_queue
 import ./access
 import ./curve { Curve }
-import ./simulation { Replayed, Site }
+import ./simulation { Outcome, Replayed, Site }
 import ./state { BacktestKey, database, State }
+import ./valid
 
 pub data Replay { utility: Text, reservoir: Text, backtest: Text }
 pub Replay is Json { is_saved = true }
@@ -30,13 +31,20 @@ Replays is jobs.Queue {
   Value = Replay
 }
 
-pub locked port Turns = work_queue.Queue<Replay, Replayed?>
+// A result that's waiting to be saved, and the rows that it was replayed from. It shares those with
+// the store, since hundreds of results may wait for the disk, and copies of their records wouldn't
+// fit.
+pub type Finished { rows: Frozen<State>, key: BacktestKey, outcome: Outcome }
+  claim valid.inputs(@rows, @key) is some((site, curve))
+    and @outcome == simulation.summarize(site, simulation.trace(site, curve))
+
+pub locked port Turns = work_queue.Queue<Replay, Finished?>
 
 const worker_count = 2
 const max_people_at_once = 512
 const max_waiting_per_person = 10_000
 
-pub fn new_turns() -> work_queue.Queue<Replay, Replayed?> {
+pub fn new_turns() -> work_queue.Queue<Replay, Finished?> {
   // `Replays` never lets out more than this, so none is refused.
   work_queue.new(max_people_at_once, reserve: 0)
 }
@@ -69,7 +77,7 @@ pub fn run_in_background(edit router: http.Router<Text>) {
 }
 
 // Waits for a worker to run the replay, in its utility's turn.
-fn take_turn(replay: Replay) -> Replayed? {
+fn take_turn(replay: Replay) -> Finished? {
   // A saved job has no request to say whose it is. Tenants are numbered from 1.
   digest = sha256.sha256(replay.utility)
   runtime.set_tenant(1 + Int(digest.be32(0) else panic("a digest has 32 bytes")))
@@ -77,11 +85,14 @@ fn take_turn(replay: Replay) -> Replayed? {
 }
 
 // Returns none if the backtest has been deleted.
-fn run(replay: Replay) -> Replayed? {
-  (site, curve) = try access.replay_inputs(database.state(), replay.key())
+fn run(replay: Replay) -> Finished? {
+  rows = database.state()
+  (site, curve) = try access.replay_inputs(rows, replay.key())
+  shared_site = Frozen.of(site)
   :done(replayed) =
-    Simulator.replay(Frozen.of(site), curve) else fail error.new(503, "the replay was canceled")
-  replayed
+    Simulator.replay(shared_site, curve) else fail error.new(503, "the replay was canceled")
+  if replayed.site != shared_site or replayed.curve != curve { panic("a replay is of its inputs") }
+  Finished { rows, key: replay.key(), outcome: replayed.outcome }
 }
 
 // Computing takes no simulated time, so the tests of fairness provide a slower one.
@@ -99,20 +110,20 @@ pub HelperThread is Simulator {
 
 default Simulator = HelperThread {}
 
-fn save(edit state: State, edit _tx: Tx, replay: Replay, answer: Replayed?) {
+fn save(edit state: State, edit _tx: Tx, replay: Replay, answer: Finished?) {
   claim if succeeds and answer is not none and state.backtests.row(replay.key()) is not none {
     state.outcomes.row(replay.key()) is not none
   }
 
   // The backtest may also have been deleted while it ran.
-  replayed = answer else return
+  finished = answer else return
   (site, curve) = access.replay_inputs(state, replay.key()) else return
 
   // The replay read its rows before this change began, and a proof can't see back that far.
-  if site != replayed.site.value or curve != replayed.curve {
-    panic("a replay's inputs never change")
-  }
+  (old_site, old_curve) =
+    access.replay_inputs(finished.rows, finished.key) else panic("a replay had its backtest")
+  if site != old_site or curve != old_curve { panic("a replay's inputs never change") }
 
-  prove replayed.outcome == simulation.summarize(site, simulation.trace(site, curve))
-  state.outcomes.insert(replay.key(), Private(replay.utility, replayed.outcome))
+  prove finished.outcome == simulation.summarize(site, simulation.trace(site, curve))
+  state.outcomes.insert(replay.key(), Private(replay.utility, finished.outcome))
 }

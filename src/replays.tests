@@ -210,7 +210,7 @@ fn wait_for_turn(utility: Str) -> Duration {
   Clock.monotonic() - began
 }
 
-fn take_a_second(_replay: Replay) -> Replayed? {
+fn take_a_second(_replay: Replay) -> Finished? {
   _ = tasks.sleep(1s)
   none
 }

@@ -11,7 +11,7 @@ pub spec fn held<T>(stored: Private<T>?, utility: Str) -> T? {
 }
 
 // A backtest's own reservoir and curve, if they're both stored and the curve fits the dam.
-spec fn inputs(state: State, key: BacktestKey) -> (Site, Curve)? {
+pub spec fn inputs(state: State, key: BacktestKey) -> (Site, Curve)? {
   site = (try held(state.reservoirs.row((key.0, key.1)), key.0)).site
   curve = (try held(state.backtests.row(key), key.0)).curve
   if curve.fits(site.dam) { (site, curve) } else { none }
