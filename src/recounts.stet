@@ -1,12 +1,15 @@
 // Gives `short_days` to the results that an earlier release stored without it.
 import tasks
 import server/http
+import server/private_rows { Private }
 import server/rules
 import ./access
-import ./simulation
+import ./curve { Curve }
+import ./simulation { Outcome, Site, summarize, trace }
 import ./state { BacktestKey, database, State }
+import ./valid
 
-// Other writers wait for a batch, which takes about 10 ms on the longest record.
+// Other writers wait for a batch, which takes about 20 ms on the longest record.
 const batch_size = 10
 
 // This looks at every result once after each start, and begins again if a change fails.
@@ -23,7 +26,7 @@ fn count_all() {
     database.change(rules.no_caller(), (state, tx) => {
       // An earlier release may have filled the memory, and a count adds just a few bytes.
       tx.allow_when_full()
-      for key in uncounted { count(edit state, key) }
+      count_each(edit state, uncounted)
     })
   }
 }
@@ -32,13 +35,50 @@ fn is_uncounted(state: State, key: BacktestKey) -> Bool {
   state.outcomes.get(key) is some(stored) and stored == access.with_short_days(stored, none)
 }
 
+fn count_each(edit state: State, keys: [BacktestKey]) {
+  claim only_adds_counts(old state, state)
+  claim if valid.results_are_replays(old state) { valid.results_are_replays(state) }
+
+  for key in keys {
+    invariant only_adds_counts(old state, state)
+    invariant if valid.results_are_replays(old state) { valid.results_are_replays(state) }
+
+    count(edit state, key)
+  }
+}
+
+spec fn only_adds_counts(before: State, after: State) -> Bool {
+  identical(after, State { ..before, outcomes: after.outcomes }) and every key: BacktestKey {
+    identical(after.outcomes.row(key), before.outcomes.row(key))
+      or (before.outcomes.row(key) is some(earlier)
+        and before.backtests.row(key) is not none
+        and after.outcomes.row(key) is some(counted)
+        and earlier == access.with_short_days(counted, none))
+  }
+}
+
 // Does nothing if the backtest has been deleted since it was found.
 fn count(edit state: State, key: BacktestKey) {
+  claim only_adds_counts(old state, state)
+  claim if valid.results_are_replays(old state) { valid.results_are_replays(state) }
+
   if not is_uncounted(state, key) { return }
   stored = state.outcomes.get(key) else panic("an uncounted result is stored")
   (site, curve) = access.replay_inputs(state, key) else panic("a result has its backtest")
-  state.outcomes.put(
-    key,
-    access.with_short_days(stored, simulation.outcome_of(site, curve).short_days),
-  )
+  prove if valid.results_are_replays(state) {
+    valid.held(stored, key.0) is some(outcome) and valid.is_replay(outcome, site, curve)
+  }
+
+  state.outcomes.put(key, with_count(stored, site, curve))
+}
+
+fn with_count(stored: Private<Outcome>, site: Site, curve: Curve) -> Private<Outcome> {
+  require curve.fits(site.dam)
+  claim access.with_short_days(result, none) == access.with_short_days(stored, none)
+  claim if valid.held(stored, stored.owner) is some(outcome)
+      and valid.is_replay(outcome, site, curve) {
+    valid.held(result, stored.owner) == some(summarize(site, trace(site, curve)))
+  }
+
+  access.with_short_days(stored, simulation.short_days_of(site, curve))
 }

@@ -49,6 +49,8 @@ pub fn measure() -> Room {
 
 // Call this before storing a reservoir and this many curves for it.
 pub fn Room.admit_reservoir(self, edit state: State, record: InflowRecord, curves: Size = 0) {
+  claim identical(state, State { ..old state, bytes_admitted: state.bytes_admitted })
+
   @admit(
     edit state,
     reservoir_bytes(record) + curves * curve_bytes,
@@ -58,6 +60,8 @@ pub fn Room.admit_reservoir(self, edit state: State, record: InflowRecord, curve
 
 // Call this before storing a curve.
 pub fn Room.admit_curve(self, edit state: State, record: InflowRecord) {
+  claim identical(state, State { ..old state, bytes_admitted: state.bytes_admitted })
+
   @admit(edit state, curve_bytes, result_bytes(record.year_count()))
 }
 
@@ -68,6 +72,8 @@ pub fn Room.require_some(self, state: State) { @require_within(overfull_percent,
 pub fn require_some() { measure().require_some(database.state()) }
 
 fn Room.admit(self, edit state: State, bytes_now: Int, bytes_later: Int) {
+  claim identical(state, State { ..old state, bytes_admitted: state.bytes_admitted })
+
   @require_within(full_percent, state, bytes_now + bytes_later)
   state.bytes_admitted += bytes_now
 }

@@ -205,6 +205,15 @@ pub fn outcome_of(site: Site, curve: Curve) -> Outcome {
   Outcome { firm_energy, spill_days, yearly_energy, short_days }
 }
 
+// Without a minimum, this needs no replay.
+pub fn short_days_of(site: Site, curve: Curve) -> Size? {
+  require curve.fits(site.dam)
+  claim result == summarize(site, trace(site, curve)).short_days
+
+  if site.dam.minimum_release == 0 { return 0 }
+  outcome_of(site, curve).short_days
+}
+
 spec fn storage_before(site: Site, days: [Day], at: Int) -> Int {
   if at == 0 { site.initial_storage } else { days[at - 1].ending_storage }
 }

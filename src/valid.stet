@@ -25,7 +25,7 @@ pub spec fn curves_fit(state: State) -> Bool {
 }
 
 // An earlier release's result has no `short_days` until it's been counted.
-spec fn is_replay(outcome: Outcome, site: Site, curve: Curve) -> Bool {
+pub spec fn is_replay(outcome: Outcome, site: Site, curve: Curve) -> Bool {
   replayed = summarize(site, trace(site, curve))
   outcome == replayed or outcome == Outcome { ..replayed, short_days: none }
 }
