@@ -39,12 +39,7 @@ fn count_each(edit state: State, keys: [BacktestKey]) {
   claim only_adds_counts(old state, state)
   claim if valid.results_are_replays(old state) { valid.results_are_replays(state) }
 
-  for key in keys {
-    invariant only_adds_counts(old state, state)
-    invariant if valid.results_are_replays(old state) { valid.results_are_replays(state) }
-
-    count(edit state, key)
-  }
+  for key in keys { count(edit state, key) }
 }
 
 spec fn only_adds_counts(before: State, after: State) -> Bool {
