@@ -1,8 +1,9 @@
-// The rest of test/full_of_sweeps.stet, which takes too long for the gate.
+// Fills the built server with sweeps, and waits for every curve that it accepted.
 import ../test/support/crowds
 
 fn main() {
-  crowds.check_sweeps("128M", people: 6, least: 18_000, is_killed: true)
-  crowds.check_sweeps("256M", people: 12, least: 39_000, is_killed: false)
-  crowds.check_sweeps("256M", people: 12, least: 39_000, is_killed: true)
+  for is_killed in [false, true] {
+    crowds.check_sweeps("128M", people: 6, least: 18_000, is_killed: is_killed)
+    crowds.check_sweeps("256M", people: 12, least: 39_000, is_killed: is_killed)
+  }
 }

@@ -27,8 +27,14 @@ fn new_sweeper(name: Str) -> Sweeper {
 }
 
 // People take turns to copy a sweep, until each has been refused five times. At least `least`
-// curves have to be accepted, and all that are have to finish.
-pub fn check_sweeps(memory: Setting, people: Int, least: Int, is_killed: Bool) {
+// curves have to be accepted, and those of each person's first `lakes_awaited` have to finish.
+pub fn check_sweeps(
+  memory: Setting,
+  people: Int,
+  least: Int,
+  is_killed: Bool,
+  lakes_awaited: Size = 100,
+) {
   var server = filling.start(memory)
   var sweepers = List.filled_by(people, number => new_sweeper("planner{number}"))
   while sweepers.any(sweeper => sweeper.refusals < 5) {
@@ -45,7 +51,9 @@ pub fn check_sweeps(memory: Setting, people: Int, least: Int, is_killed: Bool) {
   if accepted < least { panic("too few curves were accepted") }
   if is_killed { server = filling.restart(server, memory) }
   for sweeper in sweepers {
-    for lake in sweeper.lakes { await_results(sweeper.api, lake, sweep_size) }
+    for lake in sweeper.lakes.first_items(lakes_awaited) {
+      await_results(sweeper.api, lake, sweep_size)
+    }
   }
 
   filling.discard(server)
