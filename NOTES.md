@@ -2,7 +2,10 @@
 
 ## Open questions about the spec
 
-None.
+- **May a full server refuse accounts, utilities and people too?** The ticket only names reservoirs,
+  copies and curves. But rule 21 has to hold whatever anyone stores, so the small things are refused
+  from 65% of the memory, where they used to be from 75% or so. Sign-ins never are, so many thousands
+  of accounts with 20 each could still use up the reserve. Should there be a limit on accounts?
 
 ## Rules that must always hold
 

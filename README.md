@@ -2,8 +2,8 @@
 
 An HTTP service for hydropower planners. A planner submits a rule curve, which is a target storage
 for each day of the year. A background job replays it against the reservoir's daily inflow record,
-and reports its firm energy, average energy and spill days. Results are kept, so that planners can
-rank their candidates and download each one's daily trace.
+and reports its firm energy, average energy, spill days and the days that miss the minimum release.
+Results are kept, so that planners can rank their candidates and download each one's daily trace.
 
 ## Running it
 
@@ -12,13 +12,22 @@ rank their candidates and download each one's daily trace.
 
 It listens on 127.0.0.1:8080, and keeps its data in data/. `HOST`, `PORT` and `DATA` change those.
 All of the data is also held in memory, at about 200 KB for a 60-year record and 2 KB for a backtest.
-Once three quarters of `STET_MEMORY`, or of the machine's memory, is in use, nobody can add more.
+Its limit is `STET_MEMORY`, or else the machine's memory. **Give it at least 128M.**
+
+**The server is full when 60% of that limit is spoken for,** counting the results that queued curves
+will need. New reservoirs, copies and curves then get 507 `full`, and store nothing, until some data is
+deleted. 128M holds about 330 lakes of 60 years or 22,000 of their curves, and 256M over twice that.
+From 65%, so do new accounts, utilities and people, and a change of role that has an `Idempotency-Key`.
+The rest is kept so that accepted curves finish, and people can log in, download and delete.
+
+**A full disk holds results back until there's room.** Their curves stay `queued`, and then finish by
+themselves. `/healthz` doesn't tell whether anything can be saved, so watch the disk and the log too.
 
 **On a shared server, set `FOUNDING_CODE`** to a text of at least 16 characters that's hard to guess,
 and give it to your customers. Founding a utility then takes that code. Without it, any stranger can
-found one and fill the memory. A shorter code, even an empty one, stops the server at its start.
+found one and fill the server. A shorter code, even an empty one, stops the server at its start.
 Signing up stays open, someone whom an admin adds needs no code, and setting or changing it takes
-nothing from the utilities that exist. A customer, or anyone they add, can still fill the memory.
+nothing from the utilities that exist. A customer, or anyone they add, can still fill the server.
 
 This example needs curl and python3. Volumes are whole acre-feet, and `turbine_capacity` is per day.
 
@@ -40,7 +49,7 @@ backtest=$lake/backtests/$(call $lake/backtests --json '{
   "name": "Half full", "targets": '"$(python3 -c 'print([500] * 365)')"'}' | field id)
 
 sleep 1
-call $lake/ranking  # "firm_energy_kwh":1250.00,"average_energy_kwh":23437.50,"spill_days":315
+call $lake/ranking  # "firm_energy_kwh":1250.00,"average_energy_kwh":23437.50,"spill_days":315,…
 call $backtest/trace.csv -o trace.csv
 
 # A copy that rates energy by how full the pool is. It gets all of the lake's curves.
@@ -51,7 +60,7 @@ by_head=$utility/reservoirs/$(call $lake/copies --json '{
     {"storage": 1100, "kwh_per_acre_foot": 3}]}' | field id)
 
 sleep 1
-call $by_head/ranking  # "firm_energy_kwh":1248.00,"average_energy_kwh":26187.50,"spill_days":315
+call $by_head/ranking  # "firm_energy_kwh":1248.00,"average_energy_kwh":26187.50,"spill_days":315,…
 ```
 
 A new reservoir or a copy takes either `kwh_per_acre_foot` or an `energy_table`. With one rate,
@@ -68,12 +77,17 @@ pool then ends below its target, and regains it as later inflow allows. That wat
 turbines, so it's part of the trace's `release`, and makes energy like any other.
 
 **The minimum stops at the dead pool.** In a drought, a day releases just what's above that, which
-may be nothing. A result doesn't count those days, so look in the trace for a `release` under the
-minimum. With a minimum of 7, "Half full" above reaches the dead pool on 8 March 1964.
+may be nothing. A result's `short_days` is how many days release less than the minimum, and is null
+while it's queued. **It doesn't affect rank,** so check it before you choose the first curve. With a
+minimum of 7, "Half full" above reaches the dead pool on 8 March 1964, and has 299.
 
-**Back up data/ before you upgrade.** Older data opens as it was, with a minimum of 0. But a release
-without energy tables won't start on it afterward, and nor will one without `minimum_release` once a
-reservoir has a minimum above 0.
+**Back up data/ before you upgrade,** since an earlier release won't start on it afterward. Older data
+opens as it was, with a minimum of 0 if it had none. Its results show `short_days` as null until they've
+been counted in the background, at about 1,000 a second for 60-year records.
+
+Data that an earlier release filled past 60% opens under the same limit, and needs no more memory for
+that first start. The server is then full until enough is deleted. If that release left curves `queued`
+for lack of memory, some may stay so until you delete data or raise `STET_MEMORY`.
 
 ## Routes
 
@@ -100,11 +114,12 @@ can use the routes under it.
 | `GET R/backtests/:id` | Shows one, with its targets and each year's energy |
 | `GET R/backtests/:id/trace.csv` | Downloads each day's storage, inflow, release, spill, target and energy, and with a table its rate |
 | `DELETE R/backtests/:id` | Deletes one. For admins and its submitter |
-| `GET /healthz` | Says that the server is up |
+| `GET /healthz` | Says that the server is up, even if it can't save anything |
 
 A list is `{"items": […], "next": …}`. Pass `next` as `?from=` for the following page, and up to 200
 as `?limit=`. An `Idempotency-Key` header makes it safe to send a reservoir, a copy or a curve
-again. NOTES.md has the limits, and what was decided where the spec is silent.
+again, for a day. After that, a repeat is stored as new. A `token` lasts 30 days from its login.
+NOTES.md has the limits, and what was decided where the spec is silent.
 
 **Check `founded_by` before you upload.** People are added without being asked, and utilities' names
 may repeat. So someone else can put a second "Pine PUD" in your list, and read what you send to it.
@@ -116,9 +131,11 @@ does, and then check your utilities' people for anyone whom they added.
 
 ## What's proved, and what's only tested
 
-**Getting an answer depends on the server having memory to spare.** Utilities share it. Once anyone
-has nearly filled it, your download can get 503, and a curve that was accepted can stay `queued` until
-there's room. Nothing below rules that out, and REVIEWS.md has the cases.
+**A flood can still use up the spare memory for a while.** On a small server, hundreds of simultaneous
+downloads or uploads can make other requests wait or get 503, and delay replays. If that server is
+nearly full, a few of the largest uploads at once can get 500 `unsure`, so send them under an
+`Idempotency-Key`. Sign-ins aren't counted in advance, so many thousands of accounts that each kept 20
+could use it up too.
 
 **Proved of every replay:**
 
@@ -139,6 +156,7 @@ there's room. Nothing below rules that out, and REVIEWS.md has the cases.
   a hundredth, and is never outside their rates. A fuller pool never gets a lower one.
 - A year's energy is exactly the sum of its days'. Firm energy is the lowest of those, average energy
   is their mean, rounded down to a hundredth, and spill days are the days with any spill.
+- Short days are exactly the days that release less than the minimum.
 - Two reservoirs that differ only in their rating give a curve the same storage, release and spill.
 - The replay ends without a crash, if every target is from the dead pool to the flood-pool top. How
   long it takes isn't proved.
@@ -147,10 +165,12 @@ there's room. Nothing below rules that out, and REVIEWS.md has the cases.
 
 - Every curve has its reservoir, and its targets are from that dead pool to that flood-pool top.
 - Every result is the replay of its own curve against its own reservoir, so its firm energy is that
-  of its worst year. This rests on a check at every save, that what was replayed is what's stored.
+  of its worst year, and its short days are right unless they're yet to be counted. This rests on a
+  check at every save, that what was replayed is what's stored.
 - Only a utility's people add or remove its reservoirs and curves, and only its admins delete a
   reservoir, give out roles or remove others.
-- Reservoirs and curves are never edited, and a result stays unchanged as long as its backtest.
+- Reservoirs and curves are never edited, and a result stays unchanged as long as its backtest, except
+  that it may gain the short days that it lacked.
 
 The first two aren't proved of data that an earlier release wrote, but each download checks that its
 trace adds up to the saved result.
@@ -161,9 +181,9 @@ changed or lost. That `POST R/copies` runs this step on the right two reservoirs
 
 **Proved of privacy:**
 
-- What a utility stores is read only for one of its people, or to replay its curve. That doesn't cover
-  where it goes once it's read, or what's kept for looking it up: ids, counts, who its people, admins
-  and founder are, and each result's firm energy and spill days.
+- What a utility stores is read only for one of its people, or to work out its results and the room
+  that they need. That doesn't cover where it goes once it's read, or what's kept for looking it up:
+  ids, counts, who its people, admins and founder are, and each result's firm energy and spill days.
 - When an outsider asks for one reservoir, backtest or trace, nothing that the utility stores changes
   the answer or the refusal. For lists, the ranking and requests that change something, that's only
   tested, as is turning an answer into JSON or CSV.
@@ -185,6 +205,9 @@ it's empty, and the limits on utilities, people, reservoirs and backtests.
 - A copy has its original's dam, minimum and record, and its curves are in order, the caller's, and
   replayed like any sweep. It's stored whole or not at all, through crashes, races and limits, and
   leaves the original's results and traces as they were.
+- However much is stored in 128M or more, accepted curves finish, and logins and downloads work. The
+  sizes that the server counts on were measured, and aren't proved.
+- An earlier release's results all get their short days, through crashes and disk faults.
 - A server that's full starts again under the same memory limit, and a record reads back unchanged.
 - Another utility's data changes no rank, count, page or refusal, and uses up none of your limits.
 - Someone who has neither the code nor a place in a utility stores only their account and sign-ins,
@@ -192,12 +215,17 @@ it's empty, and the limits on utilities, people, reservoirs and backtests.
 - `founded_by` names the founder, whatever has become of their place in the utility.
 - After a change of password, the old one and every earlier token are refused, through crashes and
   logins at the same moment. The person keeps their places and curves, and guesses are slowed.
+- A sign-in that has ended sees nothing that's stored afterward, even by a request that it held open.
 - The order of the ranking, and that only an admin or its submitter deletes a backtest.
 - A valid request is accepted, what's stored is what you sent, including the minimum, and the replies
-  and the CSV show what the replay worked out.
+  and the CSV show what the replay worked out. That includes joining the parts that a trace is sent in.
 
 The simulation is also compared with a slow model on every day, both directly and through the server.
 test/largest.stet runs 200-year records through the built server, and test/large_copy.stet a copy of
 4,999 curves. saved/ records the types that are stored, so that a release can't change them unnoticed.
-test/upgrade.stet checks that data from before energy tables, and from before minimums, gives the same
+test/upgrade.stet checks that data from before energy tables, minimums and short days gives the same
 results and traces.
+
+The test/full_* scripts fill the built server's memory. Longer ones are in slow/, which the gate
+doesn't run. To run one, build it and the server, and start it in an empty folder with `PROGRAM`,
+`PORT` and `URL` set to the server's path, port and address.
