@@ -2,7 +2,7 @@ import json
 import tasks
 import unicode
 import server/scenarios {
-  Reply, TestClient, anonymous, as_user, checkpoint, count_writes_containing, power_loss,
+  Reply, TestClient, anonymous, as_user, checkpoint, count_writes_containing, day, power_loss,
   served_routes, start, stored_rows, wait,
 }
 import ./clients { add_person, add_reservoir, found_utility, password_change, with_server }
@@ -116,6 +116,18 @@ test "an account's 21st sign-in ends the one that was least recently used" {
     for at, session in sessions {
       expect session.get("/utilities").status() == if at == 1 { 401 } else { 200 }
     }
+  })
+}
+
+test "a token lasts 30 days from its login, however often it's used" {
+  with_server(() => {
+    ann = ann_by(enter("/join", "ann", first_password))
+    statuses = List.filled_by(31, _ => {
+      wait(day)
+      ann.get("/utilities").status()
+    })
+
+    expect statuses[..29].all(status => status == 200) and statuses[30] == 401
   })
 }
 

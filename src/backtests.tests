@@ -1,4 +1,4 @@
-import server/scenarios
+import server/scenarios { wait }
 import ./clients {
   add_person, add_reservoir, add_site, await_result, column, flat_curve, found_utility, sign_up,
   submit_flat, with_server,
@@ -97,6 +97,42 @@ test "candidates are ranked by firm energy and then by spill days, and ties shar
 
     expect column(ann.get("{lake}/backtests"), "name") == ["twin", "low", "half", "full", "late"]
     expect ann.get("{pine}/reservoirs/none/ranking").status() == 404
+  })
+}
+
+test "a page has 50 unless it's asked for 1 to 200, and a tie keeps its rank across pages" {
+  with_server(() => {
+    ann = sign_up("ann")
+    lake = add_reservoir(ann, found_utility(ann, "Pine PUD"), "Pine Lake")
+    for i in 1..=51 { _ = await_result(ann, submit_flat(ann, lake, "{i}", 500)) }
+
+    first = ann.get("{lake}/ranking")
+    expect column(first, "rank") == List<Text>.filled(50, "1")
+    second = ann.get("{lake}/ranking?from={first.text_at("next")}")
+    expect column(second, "name") == ["51"] and column(second, "rank") == ["1"]
+    expect second.json_at("next") == "null"
+
+    for query in [
+      "ranking?limit=0", "ranking?limit=201", "backtests?limit=0", "backtests?limit=201",
+    ] {
+      refused = ann.get("{lake}/{query}")
+      expect refused.status() == 400 and refused.text_at("field") == "limit"
+    }
+  })
+}
+
+test "a curve that's repeated under its key is the same backtest for a day, and then a new one" {
+  with_server(() => {
+    ann = sign_up("ann")
+    lake = add_reservoir(ann, found_utility(ann, "Pine PUD"), "Pine Lake")
+    retrying = ann.with_header("idempotency-key", "1")
+    first = submit_flat(retrying, lake, "Half full", 500)
+
+    wait(23h)
+    expect submit_flat(retrying, lake, "Half full", 500) == first
+    wait(3h)
+    expect submit_flat(retrying, lake, "Half full", 500) != first
+    expect ann.get("{lake}/backtests").int_at("items.size") == 2
   })
 }
 

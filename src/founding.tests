@@ -4,7 +4,7 @@ import server/scenarios {
   served_routes, start, stored_rows, wait,
 }
 import ./clients {
-  add_person, add_reservoir, await_result, copy_body, flat_curve, found_utility, log_in,
+  add_person, add_reservoir, await_result, column, copy_body, flat_curve, found_utility, log_in,
   sample_reservoir, sign_up, submit_flat, with_server,
 }
 import ./main
@@ -138,6 +138,19 @@ test "a founding that's sent again under its key is made once" {
     (first, again) = (found_with(ann, code), found_with(ann, code))
     expect again.status() == 201 and again.body == first.body
     expect stored_rows("utilities").size == 1
+  })
+}
+
+test "a founding that's sent again after the code has changed is refused, and its utility is kept" {
+  with_coded_server(() => {
+    ann = sign_up("ann").with_header("idempotency-key", "1")
+    founded = found_with(ann, code)
+    expect founded.status() == 201
+
+    start(["FOUNDING_CODE=a-different-code-2028"])
+    again = found_with(ann, code)
+    expect again.status() == 403 and again.text_at("error") == "bad_code"
+    expect column(ann.get("/utilities"), "id") == [founded.text_at("id")]
   })
 }
 

@@ -2,11 +2,11 @@ import tasks
 import server/scenarios { anonymous, served_routes, set_disk_fault, stored_rows }
 import ./clients {
   add_person, add_reservoir, add_site, log_in, password_change, await_result, copy_body, flat_curve,
-  found_utility, sample_reservoir, sign_up, submit_flat, with_server,
+  found_utility, reservoir_body, sample_reservoir, sign_up, submit_flat, with_server,
 }
 import ./curve { Curve }
 import ./replays { Simulator }
-import ./samples { pine_lake }
+import ./samples { longest_pine_lake, pine_lake, table_of }
 import ./simulation { Site }
 import ./water { AcreFeet }
 
@@ -50,6 +50,34 @@ test "a full server refuses reservoirs, copies and curves whole, until there's r
 
     Memory.set(full)
     expect retrying.post(path, body).body == accepted.body
+  })
+}
+
+test "a full server's 507 comes after a 400 or a 404, and before a limit's 409" {
+  with_server(() => {
+    (bo, eve) = (sign_up("bo"), sign_up("eve"))
+    pine = found_utility(bo, "Pine PUD")
+    lake = add_site(bo, pine, longest_pine_lake())
+    for i in 1..100 { _ = add_reservoir(bo, pine, "Pond {i}") }
+    valid_copy = copy_body("Copy", :single(1))
+    expect bo.post("{lake}/copies", valid_copy).status() == 409
+
+    Memory.set(full)
+    for refused in [
+      bo.post("{lake}/copies", valid_copy),
+      bo.post("{pine}/reservoirs", reservoir_body("Lake", longest_pine_lake())),
+    ] {
+      expect refused.status() == 507 and refused.text_at("error") == "full"
+    }
+
+    too_low = bo.post("{lake}/backtests", flat_curve("Too low", 99))
+    expect too_low.status() == 400 and too_low.text_at("field") == "targets"
+    short_table = table_of([(101, 1), (1_000, 2)])
+    too_short = bo.post("{lake}/copies", copy_body("Copy", :by_storage(short_table)))
+    expect too_short.status() == 400 and too_short.text_at("field") == "energy_table"
+
+    expect eve.post("{lake}/backtests", flat_curve("Half full", 500)).status() == 404
+    expect eve.post("{lake}/copies", valid_copy).status() == 404
   })
 }
 

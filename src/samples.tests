@@ -22,6 +22,9 @@ pub fn cedar_lake() -> Site {
   pine_lake(List<AcreFeet>.filled(365, 20) + List<AcreFeet>.filled(366, 10))
 }
 
+// Pine Lake with the longest record, of 200 wet years.
+pub fn longest_pine_lake() -> Site { pine_lake(List<AcreFeet>.filled(73_049, 60)) }
+
 pub fn with_minimum(site: Site, minimum_release: AcreFeet) -> Site {
   Site { ..site, dam: Dam { ..site.dam, minimum_release } }
 }

@@ -3,7 +3,7 @@ import server/scenarios { set_disk_fault }
 import ./clients {
   add_reservoir, add_site, await_result, found_utility, sign_up, submit_flat, with_server,
 }
-import ./samples { pine_lake, table_a, table_of, wet_then_dry }
+import ./samples { pine_lake, table_a, table_of, wet_then_dry, with_minimum }
 import ./water { AcreFeet }
 
 with scenarios
@@ -68,6 +68,27 @@ test "a day's mean storage is rounded down before it's rated" {
     _ = await_result(ann, backtest)
     expect ann.get("{backtest}/trace.csv").body.lines()[1]
       == "1963-01-01,406,51,50,0,407,100,356.00,7.12"
+  })
+}
+
+test "a trace that's sent in parts goes on from each part's last day" {
+  with_server(() => {
+    ann = sign_up("ann")
+    inflows = List<AcreFeet>.filled(1_461, 8) + List<AcreFeet>.filled(365, 0)
+    lake = add_site(ann, found_utility(ann, "Pine PUD"), with_minimum(pine_lake(inflows), 7))
+    backtest = submit_flat(ann, lake, "High", 900)
+    done = await_result(ann, backtest)
+    expect List.filled_by(done.int_at("years.size"), at => done.json_at("years.{at}.energy_kwh"))
+      == ["6387.50", "7232.50", "7300.00", "7300.00", "2000.00"]
+    expect done.contains(
+      `"firm_energy_kwh":2000.00,"average_energy_kwh":6044.00,"spill_days":0,"short_days":251`
+    )
+
+    trace = ann.get("{backtest}/trace.csv")
+    lines = trace.body.lines()
+    expect lines.size == 1 + 1_826 and lines.count(line => line.starts_with("date,")) == 1
+    expect lines[1_500] == "1967-02-08,634,0,7,0,627,900,17.50"
+    expect lines[1_501] == "1967-02-09,627,0,7,0,620,900,17.50"
   })
 }
 

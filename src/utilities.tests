@@ -22,6 +22,16 @@ test "a member founds at most 20 utilities" {
   })
 }
 
+test "a utility that its founder has left still counts among their 20" {
+  with_server(() => {
+    ann = sign_up("ann")
+    utilities = List.filled_by(20, i => found_utility(ann, "PUD {i}"))
+    expect ann.delete("{utilities[0]}/people/ann").status() == 204
+    expect ann.get("/utilities").int_at("items.size") == 19
+    expect ann.post("/utilities", `{"name":"One more"}`).status() == 409
+  })
+}
+
 test "a consultant is in each utility that adds them, until they are removed or leave" {
   with_server(() => {
     (ann, bo) = (sign_up("ann"), sign_up("bo"))
