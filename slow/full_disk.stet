@@ -3,8 +3,10 @@
 // this needs Linux's prlimit.
 import exec
 import tasks
-import ../test/support/filling { await_results, enter, flat_curve, found_utility, pine_lake, store }
-import ../test/support/mixes
+import ../test/support/bodies { flat_curve, wet_lake }
+import ../test/support/clients { await_results, found_utility, sign_up, store, store_if_room }
+import ../test/support/filling
+import ../test/support/program
 
 const people = 70
 const curves_each = 20
@@ -15,17 +17,17 @@ fn cap_files(server: exec.Child, size: Str) {
 }
 
 fn main() {
-  server = filling.start("128M")
-  planners = List.filled_by(people, number => enter("/join", "planner{number}"))
-  lakes = planners.map(api => {
-    store(api, "{found_utility(api)}/reservoirs", pine_lake(200, _ => 60))
-      else panic("a lake was refused")
-  })
+  server = program.start("128M")
+  planners = List.filled_by(people, number => sign_up("planner{number}"))
+  lakes = planners.map(api => store(api, "{found_utility(api)}/reservoirs", wet_lake(200).body()))
 
-  mixes.leave_room(percent: 40)
+  filling.leave_room(percent: 40)
   accepted = tasks.map_index(people, at => {
     List
-      .filled_by(curves_each, _ => store(planners[at], "{lakes[at]}/backtests", flat_curve(500)))
+      .filled_by(
+        curves_each,
+        _ => store_if_room(planners[at], "{lakes[at]}/backtests", flat_curve(500)),
+      )
       .count(backtest => backtest is not none)
   })
 
@@ -33,5 +35,5 @@ fn main() {
   _ = tasks.sleep(5s)
   cap_files(server, "unlimited")
   for at, api in planners { await_results(api, lakes[at], accepted[at]) }
-  filling.discard(server)
+  program.discard(server)
 }
