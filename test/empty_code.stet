@@ -2,16 +2,15 @@
 // this, since an empty variable there is an unset one.
 import exec
 import io
-import settings
+import ./support/program
 
 fn main() {
-  program = settings.program("PROGRAM") else panic("PROGRAM isn't set")
   options = exec.Start {
     settings: [exec.EnvVar { name: "FOUNDING_CODE", value: "" }],
     overrides: exec.any_environment(),
   }
 
-  ended = exec.run(program, options, timeout: 30s)
+  ended = exec.run(program.command(), options, timeout: 30s)
   if ended.status is not :exited(2) { panic("the server didn't refuse to start") }
   if not ended.error.contains("FOUNDING_CODE") { panic("the message doesn't name the setting") }
   if io.exists("data") { panic("the server touched its data") }

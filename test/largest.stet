@@ -5,18 +5,17 @@ import csv
 import exec
 import json { Json }
 import random
-import settings
 import tasks
 import time { Date }
 import unix
 import web
+import ./support/bodies {
+  by_table, curve_body, flat_curve, Kwh, Lake, max_volume, single_rate, table_of,
+}
+import ./support/clients { await_results, found_utility, sign_up, store }
+import ./support/program
 
-type Kwh = Decimal(2)
-
-data Joined is Json { token: Text }
-data Saved is Json { id: Text }
 data Ranked is Json { id: Text, firm_energy_kwh: Kwh, average_energy_kwh: Kwh, spill_days: Int }
-data Point is Json { storage: Int, kwh_per_acre_foot: Kwh }
 data Ranking is Json { items: List<Ranked> }
 
 data Row is csv.Csv {
@@ -31,45 +30,32 @@ data Row is csv.Csv {
 
 const day_count = 73_049  // from 1801 through 2000
 const dead_pool = 100_000_000
-const top = 1_000_000_000
+const top = max_volume
 const capacity = 600_000_000
 const sweep_size = 200
 
-// Starts the server, and waits until it says that it's ready.
-fn start() -> exec.Child {
-  program = settings.program("PROGRAM") else panic("PROGRAM isn't set")
-  options = exec.Start { output: :pipe, overrides: exec.any_environment() }
-  :started(server) = exec.start(program, options) else panic("the server didn't start")
-  if Exec.stream(server, :output)?.next() is none { panic("the server didn't start") }
-  server
-}
-
-fn reservoir_body(inflows: List<Int>) -> Text {
-  json.object()
-    .put("name", "Largest")
-    .put("dead_pool", dead_pool)
-    .put("flood_pool_top", top)
-    .put("turbine_capacity", capacity)
-    .put("kwh_per_acre_foot", 10_000)
-    .put("initial_storage", top)
-    .put("first_day", "1801-01-01")
-    .put("inflows", inflows)
-    .finish()
-}
-
-fn curve_body(number: Int) -> Text {
-  targets = List.filled_by(366, day => dead_pool + number * 4_000_000 + day * 100_000)
-  json.object().put("name", "curve {number}").put("targets", targets).finish()
-}
-
-fn await_ranking(api: web.Client, reservoir: Url, size: Int) -> List<Ranked> {
-  for _ in 0..600 {
-    ranked = api.get_json<Ranking>("{reservoir}/ranking?limit=200").items
-    if ranked.size == size { return ranked }
-    _ = tasks.sleep(100ms)
+fn swept_lake(inflows: List<Int>) -> Lake {
+  Lake {
+    name: "Largest",
+    dead_pool,
+    flood_pool_top: top,
+    turbine_capacity: capacity,
+    rating: single_rate(10_000),
+    initial_storage: top,
+    inflows,
   }
+}
 
-  panic("the sweep didn't finish")
+fn rising_curve(number: Int) -> Text {
+  targets = List.filled_by(366, day => dead_pool + number * 4_000_000 + day * 100_000)
+  curve_body("curve {number}", targets)
+}
+
+fn finished_ranking(api: web.Client, reservoir: Url, size: Int) -> List<Ranked> {
+  await_results(api, reservoir, size, limit: 1m)
+  ranked = api.get_json<Ranking>("{reservoir}/ranking?limit=200").items
+  if ranked.size != size { panic("the ranking lacks some results") }
+  ranked
 }
 
 fn check_trace(rows: [Row], inflows: [Int], reported: Ranked) {
@@ -93,26 +79,21 @@ fn check_trace(rows: [Row], inflows: [Int], reported: Ranked) {
 }
 
 // The years of this record add up to more than 64 bits hold.
-fn check_largest_table(api: web.Client, utility: Str) {
-  points = [
-    Point { storage: 0, kwh_per_acre_foot: 0.01 },
-    Point { storage: top, kwh_per_acre_foot: 10_000 },
-  ]
-  body = json.object()
-    .put("name", "Largest table")
-    .put("dead_pool", 0)
-    .put("flood_pool_top", top)
-    .put("turbine_capacity", top)
-    .put("energy_table", points)
-    .put("initial_storage", top - 1)
-    .put("first_day", "1801-01-01")
-    .put("inflows", List.filled(day_count, top))
-  id = api.post_json<Saved>("/utilities/{utility}/reservoirs", body.finish()).id
-  reservoir: Url = "/utilities/{utility}/reservoirs/{id}"
-  curve = json.object().put("name", "Full").put("targets", List.filled(365, top - 1))
-  _ = api.post_json<Saved>("{reservoir}/backtests", curve.finish())
+fn check_largest_table(api: web.Client, utility: Url) {
+  lake = Lake {
+    name: "Largest table",
+    dead_pool: 0,
+    flood_pool_top: top,
+    turbine_capacity: top,
+    rating: by_table(table_of([(0, 0.01), (top, 10_000)])),
+    initial_storage: top - 1,
+    inflows: List.filled(day_count, top),
+  }
 
-  done = await_ranking(api, reservoir, 1)[0]
+  reservoir = store(api, "{utility}/reservoirs", lake.body())
+  _ = store(api, "{reservoir}/backtests", flat_curve(top - 1, "Full"))
+
+  done = finished_ranking(api, reservoir, 1)[0]
   if done.firm_energy_kwh != 3_649_996_350_000_000 { panic("the firm energy is wrong") }
   if done.average_energy_kwh != 3_652_446_347_550_000 { panic("the average energy is wrong") }
 
@@ -122,23 +103,22 @@ fn check_largest_table(api: web.Client, utility: Str) {
 }
 
 // The pool never nears its curve, so the minimum sets every day's release.
-fn check_largest_minimum(api: web.Client, utility: Str) {
-  body = json.object()
-    .put("name", "Largest minimum")
-    .put("dead_pool", 0)
-    .put("flood_pool_top", top)
-    .put("turbine_capacity", top)
-    .put("minimum_release", top)
-    .put("kwh_per_acre_foot", 10_000)
-    .put("initial_storage", 500_000_000)
-    .put("first_day", "1801-01-01")
-    .put("inflows", List.filled(day_count, top))
-  id = api.post_json<Saved>("/utilities/{utility}/reservoirs", body.finish()).id
-  reservoir: Url = "/utilities/{utility}/reservoirs/{id}"
-  curve = json.object().put("name", "Full").put("targets", List.filled(365, top))
-  _ = api.post_json<Saved>("{reservoir}/backtests", curve.finish())
+fn check_largest_minimum(api: web.Client, utility: Url) {
+  lake = Lake {
+    name: "Largest minimum",
+    dead_pool: 0,
+    flood_pool_top: top,
+    turbine_capacity: top,
+    minimum_release: top,
+    rating: single_rate(10_000),
+    initial_storage: 500_000_000,
+    inflows: List.filled(day_count, top),
+  }
 
-  done = await_ranking(api, reservoir, 1)[0]
+  reservoir = store(api, "{utility}/reservoirs", lake.body())
+  _ = store(api, "{reservoir}/backtests", flat_curve(top, "Full"))
+
+  done = finished_ranking(api, reservoir, 1)[0]
   if done.firm_energy_kwh != 3_650_000_000_000_000 { panic("the firm energy is wrong") }
 
   trace = api.get("{reservoir}/backtests/{done.id}/trace.csv")
@@ -147,22 +127,17 @@ fn check_largest_minimum(api: web.Client, utility: Str) {
 }
 
 fn main() {
-  url = settings.url("URL") else panic("URL isn't set")
-  var api = web.Client { site: web.site(url) }, server = start(), rng = random.new(1)
-  token = api.post_json<Joined>("/join", `{"name":"ann","password":"a long password"}`).token
-  api.auth = web.bearer_from_secret(copy token, url)
-
-  utility = api.post_json<Saved>("/utilities", `{"name":"Pine PUD"}`).id
+  var server = program.start(), rng = random.new(1)
+  api = sign_up("ann")
+  utility = found_utility(api)
   inflows = List.filled_by(day_count, _ => 100_000_000 + rng.below(900_000_001))
-  id = api.post_json<Saved>("/utilities/{utility}/reservoirs", reservoir_body(inflows)).id
-  reservoir: Url = "/utilities/{utility}/reservoirs/{id}"
+  reservoir = store(api, "{utility}/reservoirs", swept_lake(inflows).body())
   tasks.each_index(sweep_size, max_tasks: 20, number => {
-    _ = api.post_json<Saved>("{reservoir}/backtests", curve_body(number))
+    _ = store(api, "{reservoir}/backtests", rising_curve(number))
   })
 
-  _ = exec.stop(server, :kill, 0s)
-  server = start()
-  ranked = await_ranking(api, reservoir, sweep_size)
+  server = program.restart(server)
+  ranked = finished_ranking(api, reservoir, sweep_size)
   if not ranked.map(it => (-it.firm_energy_kwh.units, it.spill_days)).is_sorted() {
     panic("the ranking is out of order")
   }
