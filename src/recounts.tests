@@ -2,7 +2,7 @@ import server/scenarios { anonymous, becomes_true, set_disk_fault, start, stored
 import ./main
 
 // The last release without `short_days` wrote this. It has one result, which has 299 of them.
-const old_files = embed "../test/old_minimum_data/"
+const old_files = embed "../test/old_data/before_short_days/"
 
 fn with_old_data(scene: fn()) {
   paths = old_files.map(((name, _)) => "data/{name}")
