@@ -5,8 +5,8 @@ import time { Date }
 import web
 import ./support/bodies { flat_curve, Lake, pine_copy, single_rate }
 import ./support/clients {
-  await_results, copy_if_room, count_done, delete, found_utility, Listed, Page, post, sign_up,
-  store,
+  add_planner, await_results, copy_if_room, count_done, delete, found_utility, Listed, Page, post,
+  sign_up, store,
 }
 import ./support/program
 
@@ -29,11 +29,7 @@ fn main() {
   var server = program.start()
   (ann, bo) = (sign_up("ann"), sign_up("bo"))
   utility = found_utility(ann)
-  _ = ann.request("{utility}/people/bo", web.Request {
-    method: "PUT",
-    body: :json(`{"role":"planner"}`),
-  })
-
+  add_planner(ann, utility, "bo")
   lake = store(ann, "{utility}/reservoirs", sixty_year_lake().body())
   backtests = tasks.map_index(5_001, max_tasks: 20, number => {
     submit(if number % 2 == 0 { ann } else { bo }, lake, 100 + number % 900)

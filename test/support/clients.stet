@@ -28,6 +28,11 @@ fn enter(path: Url, name: Str, password: Str) -> web.Client {
 // Returns the new utility's path.
 pub fn found_utility(api: web.Client) -> Url { store(api, "/utilities", `{"name":"Pine PUD"}`) }
 
+pub fn add_planner(admin: web.Client, utility: Url, name: Str) {
+  new_role = web.Request { method: "PUT", body: :json(`{"role":"planner"}`) }
+  _ = admin.request("{utility}/people/{name}", new_role)
+}
+
 pub fn post(api: web.Client, path: Url, body: Text) -> web.SendResult {
   api.send(path, web.Request { method: "POST", body: :json(body) })
 }
