@@ -1,7 +1,7 @@
 import server/scenarios { wait }
 import ./clients {
   add_person, add_reservoir, add_site, await_result, column, flat_curve, found_utility, sign_up,
-  submit_flat, with_server,
+  submit_curve, submit_flat, with_server,
 }
 import ./samples { pine_lake }
 import ./simulation { Site }
@@ -81,8 +81,7 @@ test "candidates are ranked by firm energy and then by spill days, and ties shar
 
     // This gives the same firm energy as "half", but holds water back at first, so it spills more.
     targets = List.filled(5, 1_000) + List.filled(360, 500)
-    late = json.object().put("name", "late").put("targets", targets).finish()
-    _ = await_result(ann, "{lake}/backtests/{ann.post("{lake}/backtests", late).text_at("id")}")
+    _ = await_result(ann, submit_curve(ann, lake, "late", targets))
     for (name, target) in [("full", 1_000), ("half", 500), ("low", 100), ("twin", 500)] {
       _ = await_result(ann, submit_flat(ann, lake, name, target))
     }

@@ -1,8 +1,9 @@
 // Steps that the scenes share. They run the real server on a simulated network, disk and clock.
 import json
 import server/scenarios { Reply, TestClient, anonymous, as_user, becomes_true }
-import ./energy { Kwh, Rating }
+import ./energy { Rating }
 import ./main
+import ./samples { pine_lake, wet_then_dry }
 import ./simulation { Site }
 
 pub fn with_server(scene: fn()) { scenarios.run(main.main, scene) }
@@ -36,18 +37,9 @@ pub fn add_person(admin: TestClient, utility: Str, name: Str, role: Str) -> Test
   person
 }
 
-// The body for a reservoir with a wet year, of 60 acre-feet a day, and then a leap year of none.
+// The body for README.md's Pine Lake under this name. As there, it leaves the minimum out.
 pub fn sample_reservoir(name: Str) -> Text {
-  json.object()
-    .put("name", name)
-    .put("dead_pool", 100)
-    .put("flood_pool_top", 1_000)
-    .put("turbine_capacity", 50)
-    .put("kwh_per_acre_foot", Kwh.units(250))
-    .put("initial_storage", 500)
-    .put("first_day", "1963-01-01")
-    .put("inflows", List.filled(365, 60) + List.filled(366, 0))
-    .finish()
+  reservoir_body(name, pine_lake(wet_then_dry())).replace(`"minimum_release":0,`, "")
 }
 
 // Returns the new reservoir's path.
@@ -94,16 +86,22 @@ pub fn add_copy(planner: TestClient, original: Str, name: Str, rating: Rating) -
   "{original.cut_last('/').0}/{reply.text_at("id")}"
 }
 
-// The body for a curve that has one target all year.
-pub fn flat_curve(name: Str, target: Int) -> Text {
-  json.object().put("name", name).put("targets", List.filled(365, target)).finish()
+pub fn curve_body(name: Str, targets: List<Int>) -> Text {
+  json.object().put("name", name).put("targets", targets).finish()
 }
 
+// The body for a curve that has one target all year.
+pub fn flat_curve(name: Str, target: Int) -> Text { curve_body(name, List.filled(365, target)) }
+
 // Returns the new backtest's path.
-pub fn submit_flat(planner: TestClient, reservoir: Str, name: Str, target: Int) -> Text {
-  reply = planner.post("{reservoir}/backtests", flat_curve(name, target))
+pub fn submit_curve(planner: TestClient, reservoir: Str, name: Str, targets: List<Int>) -> Text {
+  reply = planner.post("{reservoir}/backtests", curve_body(name, targets))
   expect reply.status() == 202
   "{reservoir}/backtests/{reply.text_at("id")}"
+}
+
+pub fn submit_flat(planner: TestClient, reservoir: Str, name: Str, target: Int) -> Text {
+  submit_curve(planner, reservoir, name, List.filled(365, target))
 }
 
 pub fn await_result(planner: TestClient, backtest: Str) -> Reply {

@@ -3,7 +3,7 @@ import tasks
 import server/scenarios { TestClient, becomes_true, kill, start, stored_rows, wait }
 import ./clients {
   add_copy, add_person, add_reservoir, flat_curve, add_site, await_result, column, copy_body,
-  found_utility, sign_up, submit_flat, with_server,
+  found_utility, sign_up, submit_curve, submit_flat, with_server,
 }
 import ./energy { Rating }
 import ./model
@@ -147,8 +147,7 @@ test "a curve moves the same water on a copy as on the original" {
   with_server(() => {
     ann = sign_up("ann")
     lake = add_site(ann, found_utility(ann, "Pine PUD"), site)
-    curve = json.object().put("name", "Seasonal").put("targets", targets).finish()
-    expect ann.post("{lake}/backtests", curve).status() == 202
+    _ = submit_curve(ann, lake, "Seasonal", targets)
     copied = add_copy(ann, lake, "Copy", rating)
 
     wait(1s)

@@ -2,18 +2,12 @@ import random
 import time { Date }
 import ./curve { Targets }
 import ./model
-import ./samples { date }
+import ./samples { date, pine_lake, wet_then_dry }
 
 fn flat(target: AcreFeet) -> Curve { Curve { targets: List<AcreFeet>.filled(365, target) } }
 
 test "a wet year spills, and the dry year after it sets the firm energy" {
-  inflows = List<AcreFeet>.filled(365, 60) + List<AcreFeet>.filled(366, 0)
-  site = Site {
-    dam: Dam { dead_pool: 100, flood_pool_top: 1_000, turbine_capacity: 50 },
-    rating: :single(2.5),
-    initial_storage: 500,
-    record: InflowRecord { first_day: date("1963-01-01"), inflows },
-  }
+  site = pine_lake(wet_then_dry())
 
   // The pool rises 10 a day, and is full after 50 days. The dry year draws it back down to 500.
   expect summarize(site, trace(site, flat(500))) == Outcome {
