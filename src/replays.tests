@@ -9,6 +9,7 @@ import ./clients {
   found_utility, password_change, sign_up, with_server,
 }
 import ./samples { date }
+import ./simulators { SlowSimulator }
 
 fn submit_with_key(planner: TestClient, lake: Str, i: Int) -> Reply {
   planner.with_header("idempotency-key", "key-{i}").post("{lake}/backtests", flat_curve("{i}", 500))
@@ -74,21 +75,6 @@ test "a consultant's sweep doesn't delay a planner's run, even after a restart" 
   })
 }
 
-// Takes ten seconds over each replay. Until the scene's fifth day, it then fails if the curve
-// begins with `unlucky_target`.
-data SlowSimulator {}
-
-const unlucky_target = 313
-
-SlowSimulator is Simulator {
-  fn replay(self, site: Frozen<Site>, curve: Curve) -> Simulator.replay {
-    _ = tasks.sleep(10s)
-    is_early = Clock.now() < date("2027-03-05").start_of_day() + 12h
-    if is_early and curve.targets[0] == unlucky_target { return :stopped }
-    Simulator.replay(site, curve)
-  }
-}
-
 fn count_done(planner: TestClient, lake: Str) -> Int {
   planner.get("{lake}/ranking").int_at("items.size")
 }
@@ -116,8 +102,23 @@ test "the server gives a utility its turn, however many of another's people are 
   })
 }
 
+// Takes ten seconds over each replay. Until the scene's fifth day, it then fails if the curve
+// begins with `unlucky_target`.
+data FailingSimulator {}
+
+const unlucky_target = 313
+
+FailingSimulator is Simulator {
+  fn replay(self, site: Frozen<Site>, curve: Curve) -> Simulator.replay {
+    _ = tasks.sleep(10s)
+    is_early = Clock.now() < date("2027-03-05").start_of_day() + 12h
+    if is_early and curve.targets[0] == unlucky_target { return :stopped }
+    Simulator.replay(site, curve)
+  }
+}
+
 test "a replay that keeps failing lets its submitter's others through, and is never given up"
-    with scenarios, Simulator = SlowSimulator {} {
+    with scenarios, Simulator = FailingSimulator {} {
   with_server(() => {
     ann = sign_up("ann")
     lake = add_reservoir(ann, found_utility(ann, "Pine PUD"), "Pine Lake")

@@ -4,10 +4,9 @@ import ./clients {
   add_person, add_reservoir, add_site, log_in, password_change, await_result, copy_body, flat_curve,
   found_utility, reservoir_body, sample_reservoir, sign_up, submit_flat, with_server,
 }
-import ./curve { Curve }
 import ./replays { Simulator }
 import ./samples { longest_pine_lake, pine_lake, table_of }
-import ./simulation { Site }
+import ./simulators { SlowSimulator }
 import ./water { AcreFeet }
 
 const limit = 100_000_000
@@ -91,15 +90,6 @@ test "uploads that arrive together don't each get the same room" {
       tasks.map_index(10, i => ann.post("{pine}/reservoirs", sample_reservoir("{i}")).status())
     expect statuses.sorted() == [201, 201, 201, 507, 507, 507, 507, 507, 507, 507]
   })
-}
-
-data SlowSimulator {}
-
-SlowSimulator is Simulator {
-  fn replay(self, site: Frozen<Site>, curve: Curve) -> Simulator.replay {
-    _ = tasks.sleep(10s)
-    Simulator.replay(site, curve)
-  }
 }
 
 test "a queued curve keeps room for its result, by the length of its record"
