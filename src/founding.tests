@@ -4,9 +4,10 @@ import server/scenarios {
   served_routes, start, stored_rows, wait,
 }
 import ./clients {
-  add_person, add_reservoir, await_result, column, copy_body, flat_curve, found_utility, log_in,
-  sample_reservoir, sign_up, submit_flat, with_server,
+  add_person, add_reservoir, await_result, column, found_utility, log_in, sign_up, submit_flat,
+  with_server,
 }
+import ./every_route { every_body, path_of, set_up_pine }
 import ./main
 
 with scenarios
@@ -36,37 +37,17 @@ fn rows_beyond_accounts() -> List<StoredRow> {
 test "with neither the code nor a place, no request stores more than an account and its sign-ins" {
   set_time_limit(2m)
   with_server(() => {
-    ann = sign_up("ann")
-    pine = found_utility(ann, "Pine PUD")
-    lake = add_reservoir(ann, pine, "Pine Lake")
-    backtest = submit_flat(ann, lake, "Half full", 500)
-    _ = await_result(ann, backtest)
+    (ann, stranger) = (sign_up("ann"), each("eve", "leaver"))
+    ids = set_up_pine(ann, person: stranger)
+    pine = "/utilities/{ids.utility}"
     _ = add_person(ann, pine, "leaver", "admin")
     expect ann.delete("{pine}/people/leaver").status() == 204
     _ = sign_up("eve")
     start(["FOUNDING_CODE={code}"])
 
-    stranger = each("eve", "leaver")
-    bodies = [
-      "",
-      `{"name":"Pine PUD"}`,
-      `{"name":"Pine PUD","code":"a guess at the code"}`,
-      `{"name":"newcomer","password":"a long password"}`,
-      `{"role":"admin"}`,
-      sample_reservoir("Lake"),
-      flat_curve("a", 500),
-      copy_body("Copy", :single(1)),
-    ]
-
-    before = rows_beyond_accounts()
+    (before, bodies) = (rows_beyond_accounts(), every_body())
     for at, (method, route) in served_routes() {
-      path = route
-        .replace("/utilities/:utility/reservoirs/:reservoir/backtests/:backtest", backtest)
-        .replace("/utilities/:utility/reservoirs/:reservoir", lake)
-        .replace("/utilities/:utility", pine)
-        .replace(":name", stranger)
-      expect not path.contains(":")  // A route with a new kind of id needs a line above.
-
+      path = path_of(route, ids)
       for client in [log_in(stranger), anonymous()] {
         for i, body in bodies {
           _ = client.with_header("idempotency-key", "{at}-{i}").call(method, path, body)

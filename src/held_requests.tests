@@ -1,9 +1,7 @@
 // A request is signed in when its headers arrive, and its sender chooses when the rest does.
 import server/scenarios { Reply, TestClient, anonymous, as_user, served_routes, write }
-import ./clients {
-  add_reservoir, await_result, copy_body, flat_curve, found_utility, log_in, password_change,
-  sample_reservoir, sign_up, submit_flat, with_server,
-}
+import ./clients { add_reservoir, found_utility, log_in, password_change, sign_up, with_server }
+import ./every_route { accepted_body, path_of, set_up_pine }
 
 with scenarios
 
@@ -46,19 +44,6 @@ test "a read that's held across a change of password doesn't list what's stored 
   })
 }
 
-// A body that the route accepts. Those that need none ignore it.
-fn body_for(method: Str, route: Str) -> Text {
-  match (method, route.cut_last('/').1 else "") {
-    ("POST", "utilities") => `{"name":"Secret"}`
-    ("POST", "reservoirs") => sample_reservoir("Secret")
-    ("POST", "copies") => copy_body("Secret", :single(1))
-    ("POST", "backtests") => flat_curve("Secret", 500)
-    ("POST", "password") => password_change("ann password", "a thief's own password")
-    ("PUT", _) => `{"role":"planner"}`
-    else => `{}`
-  }
-}
-
 type Ending = new_password | logout | twenty_more_sign_ins
 
 // Ends the sign-in that has this token, and returns another of ann's.
@@ -79,32 +64,19 @@ test "on every route, a request whose sign-in ends before it's complete gets onl
   ending = each(Ending.all)
   with_server(() => {
     (ann, _) = (sign_up("ann"), sign_up("bo"))
-    pine = found_utility(ann, "Pine PUD")
-    lake = add_reservoir(ann, pine, "Pine Lake")
-    backtest = submit_flat(ann, lake, "Half full", 500)
-    _ = await_result(ann, backtest)
-
+    ids = set_up_pine(ann, person: "bo")
     routes = served_routes().filter(((_, route)) => route is not "/join" | "/login" | "/healthz")
-    paths = routes.map(((_, route)) => {
-      route
-        .replace("/utilities/:utility/reservoirs/:reservoir/backtests/:backtest", backtest)
-        .replace("/utilities/:utility/reservoirs/:reservoir", lake)
-        .replace("/utilities/:utility", pine)
-        .replace(":name", "bo")
-    })
-
-    expect not paths.any(path => path.contains(":"))  // A new kind of id needs a line above.
 
     token = new_token("ann")
     for at, (method, route) in routes {
-      hold("held-{at}", token, method, paths[at], body_for(method, route))
+      hold("held-{at}", token, method, path_of(route, ids), accepted_body(method, route))
     }
 
     renewed = end_sign_in(ending, ann, token)
     for at, (method, route) in routes {
       if method is "POST" | "PUT" and route.starts_with("/utilities") {
         keyed = renewed.with_header("idempotency-key", "held-{at}")
-        expect keyed.call(method, paths[at], body_for(method, route)).status() < 300
+        expect keyed.call(method, path_of(route, ids), accepted_body(method, route)).status() < 300
       }
     }
 

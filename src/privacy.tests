@@ -3,17 +3,15 @@
 // part of a path, which is too many requests for paths with three ids.
 import server/scenarios { Reply, TestClient, anonymous, served_routes }
 import ./clients {
-  add_person, add_reservoir, await_result, copy_body, flat_curve, found_utility, sample_reservoir,
-  sign_up, submit_flat, with_server,
+  add_person, add_reservoir, await_result, flat_curve, found_utility, sample_reservoir, sign_up,
+  submit_flat, with_server,
 }
-import ./samples { table_of }
+import ./every_route { accepted_body, every_body, id_of, Ids, path_of, paths_of, set_up_pine }
 
 with scenarios
 
 // The ids of one utility's things, and the cursors of its lists.
-data Known { utility: Text, reservoir: Text, backtest: Text, person: Text, cursors: List<Text> }
-
-fn id_of(path: Str) -> Str { path.cut_last('/').1 else panic("a path has a slash") }
+data Known { ids: Ids, cursors: List<Text> }
 
 // Gives a utility two of everything, so that each list has a second page.
 fn fill(admin: TestClient, utility: Str, planner: TestClient, targets: [Int]) -> Known {
@@ -24,31 +22,14 @@ fn fill(admin: TestClient, utility: Str, planner: TestClient, targets: [Int]) ->
   for backtest in backtests { _ = await_result(admin, backtest) }
 
   lists = ["{utility}/people", "{utility}/reservoirs", "{lake}/backtests", "{lake}/ranking"]
-  Known {
+  ids = Ids {
     utility: id_of(utility),
     reservoir: id_of(lake),
     backtest: id_of(backtests[0]),
     person: admin.name,
-    cursors: lists.map(list => admin.get("{list}?limit=1").text_at("next")),
-  }
-}
-
-// Returns the route's paths with each mix of the two utilities' ids. The first has only `own`'s.
-fn paths_of(route: Str, own: Known, other: Known) -> List<Text> {
-  var paths: List<Text> = [route]
-  for (part, ids) in [
-    (":utility", [own.utility, other.utility]),
-    (":reservoir", [own.reservoir, other.reservoir]),
-    (":backtest", [own.backtest, other.backtest]),
-    (":name", [own.person, other.person]),
-  ] {
-    if route.contains(part) {
-      paths = paths.flat_map(path => ids.map(id => path.replace(part, id)))
-    }
   }
 
-  expect not paths[0].contains(":")  // A route with a new kind of id needs a row above.
-  paths
+  Known { ids, cursors: lists.map(list => admin.get("{list}?limit=1").text_at("next")) }
 }
 
 fn shown(reply: Reply) -> Text {
@@ -60,22 +41,13 @@ fn shown(reply: Reply) -> Text {
 // writes that could succeed, since they would change the client's own data.
 fn ask_everything(client: TestClient, own: Known, other: Known) -> List<Text> {
   queries = ["", "?limit=1"] + (own.cursors + other.cursors).map(from => "?limit=1&from={from}")
-  bodies = [
-    `{}`,
-    `{"role":"admin"}`,
-    sample_reservoir("Lake"),
-    flat_curve("a", 500),
-    flat_curve("a", 0),
-    copy_body("Copy", :single(1)),
-    copy_body("Copy", :by_storage(table_of([(0, 1), (1, 1)]))),  // This is too short for any lake.
-  ]
-
+  bodies = every_body()
   var replies = List<Text>()
   for (method, route) in served_routes() {
-    for at, path in paths_of(route, own, other) {
+    for at, path in paths_of(route, [own.ids, other.ids]) {
       if method == "GET" {
         for query in queries { replies.push("{route}: {shown(client.get(path + query))}") }
-      } else if at > 0 and not (method == "PUT" and path.contains(own.utility)) {
+      } else if at > 0 and not (method == "PUT" and path.contains(own.ids.utility)) {
         for body in bodies {
           replies.push("{method} {route}: {shown(client.call(method, path, body))}")
         }
@@ -96,10 +68,12 @@ test "another utility's data changes no rank, count, page or refusal" {
     oak = fill(bo, found_utility(bo, "Oak PUD"), cy, [500, 300, 500])
     outsiders = [bo, cy, anonymous()]
     made_up = Known {
-      utility: "0".repeat(32),
-      reservoir: "1".repeat(32),
-      backtest: "2".repeat(32),
-      person: "ann",
+      ids: Ids {
+        utility: "0".repeat(32),
+        reservoir: "1".repeat(32),
+        backtest: "2".repeat(32),
+        person: "ann",
+      },
       cursors: List<Text>.filled(4, ""),
     }
 
@@ -151,22 +125,18 @@ test "a stranger who adds and removes me doesn't spoil my retry in my own utilit
 test "a repeated write depends on my place in its own utility, and in no other" {
   with_server(() => {
     (ann, bo) = (sign_up("ann"), sign_up("bo"))
-    (pine, oak) = (found_utility(ann, "Pine PUD"), found_utility(bo, "Oak PUD"))
+    ids = set_up_pine(ann, person: "bo")
+    (pine, oak) = ("/utilities/{ids.utility}", found_utility(bo, "Oak PUD"))
     cy = add_person(ann, pine, "cy", "admin")
-    (lake, pond) = (add_reservoir(ann, pine, "Lake"), add_reservoir(ann, pine, "Pond"))
-    writes: List<(Text, Text, Text)> = [
-      ("PUT", "{pine}/people/bo", `{"role":"planner"}`),
-      ("DELETE", "{pine}/people/bo", ""),
-      ("POST", "{pine}/reservoirs", sample_reservoir("Lake")),
-      ("DELETE", pond, ""),
-      ("POST", "{lake}/copies", copy_body("Copy", :single(1))),
-      ("POST", "{lake}/backtests", flat_curve("a", 500)),
-      ("DELETE", submit_flat(ann, lake, "b", 500), ""),
-    ]
 
-    // A new write under a utility needs a row above.
-    expect writes.size
-      == served_routes().count(((method, route)) => method != "GET" and route.contains(":utility"))
+    // The reservoir that's deleted is a spare one, since the other writes need theirs.
+    spare = Ids { ..ids, reservoir: id_of(add_reservoir(ann, pine, "Pond")) }
+    writes: List<(Text, Text, Text)> = served_routes()
+      .filter(((method, route)) => method != "GET" and route.contains(":utility"))
+      .map(((method, route)) => {
+        path = path_of(route, if route.ends_with(":reservoir") { spare } else { ids })
+        (method, path, if method == "DELETE" { "" } else { accepted_body(method, route) })
+      })
 
     first = send_with_keys(cy, writes)
     expect first.all(((status, _)) => status < 300)

@@ -1,9 +1,10 @@
 import tasks
-import server/scenarios { anonymous, served_routes, set_disk_fault, stored_rows }
+import server/scenarios { served_routes, set_disk_fault, stored_rows }
 import ./clients {
   add_person, add_reservoir, add_site, log_in, password_change, await_result, copy_body, flat_curve,
   found_utility, reservoir_body, sample_reservoir, sign_up, submit_flat, with_server,
 }
+import ./every_route { every_body, path_of, set_up_pine }
 import ./replays { Simulator }
 import ./samples { longest_pine_lake, pine_lake, table_of }
 import ./simulators { SlowSimulator }
@@ -145,31 +146,15 @@ fn count_rows() -> Int {
 test "past 65%, no route adds a row, even an idempotency key" {
   set_time_limit(2m)
   with_server(() => {
-    (ann, _) = (sign_up("ann"), sign_up("bo"))
-    pine = found_utility(ann, "Pine PUD")
-    lake = add_reservoir(ann, pine, "Pine Lake")
-    _ = await_result(ann, submit_flat(ann, lake, "Half full", 500))
+    // The admin isn't ann, since one of the bodies would change her password.
+    (cy, _) = (sign_up("cy"), sign_up("bo"))
+    ids = set_up_pine(cy, person: each("cy", "bo"))
     Memory.set(overfull + 1)
 
-    bodies = [
-      `{"name":"Oak PUD"}`,
-      `{"name":"newcomer","password":"a long password"}`,
-      `{"role":"admin"}`,
-      sample_reservoir("Pond"),
-      flat_curve("Low", 100),
-      copy_body("Copy", :single(1)),
-    ]
-
-    (before, person) = (count_rows(), each("ann", "bo"))
+    (before, bodies) = (count_rows(), every_body())
     for at, (method, route) in served_routes() {
       if method is "GET" | "DELETE" { continue }
-      path = route
-        .replace("/utilities/:utility/reservoirs/:reservoir", lake)
-        .replace("/utilities/:utility", pine)
-        .replace(":name", person)
-      expect not path.contains(":")  // A route with a new kind of id needs a line above.
-
-      client = log_in("ann")
+      (client, path) = (log_in("cy"), path_of(route, ids))
       for i, body in bodies {
         _ = client.with_header("idempotency-key", "{at}-{i}").call(method, path, body)
         _ = client.call(method, path, body)
