@@ -7,6 +7,8 @@ limits src/main.stet
   // `including` lets an operator link a subfolder to another disk, which they name in MORE_DATA.
   may edit ($DATA or data) including $MORE_DATA
   nobody may use saved_state.Tx.skip_proof
+  // These only say what a replay is. The server runs src/simulation.
+  nobody may use src/definition.trace, src/definition.summarize
   only src/founding may use settings.Secret.expose
   only src/replays, src/recounts may use src/access.replay_inputs
   only src/room may use src/access.years_in

@@ -7,7 +7,8 @@ import server/private_rows { Private, Reader }
 import server/rules
 import server/saved_state { Tx }
 import ./curve { Curve }
-import ./simulation { Outcome, Site }
+import ./outcome { Outcome }
+import ./site { Site }
 import ./state { Backtest, BacktestKey, database, Reservoir, Role, State }
 import ./valid
 

@@ -10,10 +10,10 @@ import ./access
 import ./curve { Curve, Targets }
 import ./energy { Kwh }
 import ./fields
+import ./outcome { Outcome }
 import ./paging { Page, Wanted }
 import ./replays
 import ./room
-import ./simulation { Outcome }
 import ./state { Backtest, Name, ReservoirKey, standing, State }
 import ./valid
 

@@ -4,7 +4,7 @@ import ./clients {
   submit_curve, submit_flat, with_server,
 }
 import ./samples { pine_lake }
-import ./simulation { Site }
+import ./site { Site }
 import ./water { AcreFeet }
 
 with scenarios

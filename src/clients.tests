@@ -4,7 +4,7 @@ import server/scenarios { Reply, TestClient, anonymous, as_user, becomes_true }
 import ./energy { Rating }
 import ./main
 import ./samples { pine_lake, wet_then_dry }
-import ./simulation { Site }
+import ./site { Site }
 
 pub fn with_server(scene: fn()) { scenarios.run(main.main, scene) }
 

@@ -9,7 +9,7 @@ import ./access { Viewer }
 import ./backtests
 import ./reservoirs { RatingFields }
 import ./room
-import ./simulation { Site }
+import ./site { Site }
 import ./state { BacktestKey, Name, Reservoir, ReservoirKey, State }
 import ./valid { held }
 

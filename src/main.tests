@@ -8,7 +8,7 @@ import ./clients {
 }
 import ./energy { Rating }
 import ./samples { pine_lake, table_a, wet_then_dry }
-import ./simulation { Site }
+import ./site { Site }
 
 with scenarios
 

@@ -5,7 +5,7 @@ import ./clients {
   submit_flat, with_server,
 }
 import ./samples { cedar_lake, pine_lake, table_a, wet_then_dry, with_minimum }
-import ./simulation { Site }
+import ./site { Site }
 import ./water { AcreFeet }
 
 with scenarios

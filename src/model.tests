@@ -5,8 +5,9 @@ import time { Date }
 import ./curve { Targets }
 import ./energy { EnergyTable, Kwh, Point, Rating }
 import ./inflow { InflowRecord }
+import ./outcome { Outcome }
 import ./samples
-import ./simulation { Outcome, Site }
+import ./site { Site }
 import ./water { AcreFeet, Dam, Day }
 
 pub data Expected {

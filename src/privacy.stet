@@ -7,8 +7,9 @@ import server/private_rows { Private }
 import server/store
 import ./backtests
 import ./curve { Curve }
+import ./outcome { Outcome }
 import ./reservoirs
-import ./simulation { Outcome, Site }
+import ./site { Site }
 import ./state { Backtest, Person, Reservoir, State, Utility }
 import ./traces
 

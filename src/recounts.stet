@@ -5,7 +5,10 @@ import server/private_rows { Private }
 import server/rules
 import ./access
 import ./curve { Curve }
-import ./simulation { Outcome, Site, summarize, trace }
+import ./definition { summarize, trace }
+import ./outcome { Outcome }
+import ./simulation
+import ./site { Site }
 import ./state { BacktestKey, database, State }
 import ./valid
 

@@ -15,7 +15,10 @@ import server/saved_state { Tx }
 import server/work_queue
 import ./access
 import ./curve { Curve }
-import ./simulation { Outcome, Replayed, Site }
+import ./definition { summarize, trace }
+import ./outcome { Outcome }
+import ./simulation { Replayed }
+import ./site { Site }
 import ./state { BacktestKey, database, State }
 import ./valid
 
@@ -36,7 +39,7 @@ Replays is jobs.Queue {
 // fit.
 pub type Finished { rows: Frozen<State>, key: BacktestKey, outcome: Outcome }
   claim valid.inputs(@rows, @key) is some((site, curve))
-    and @outcome == simulation.summarize(site, simulation.trace(site, curve))
+    and @outcome == summarize(site, trace(site, curve))
 
 pub locked port Turns = work_queue.Queue<Replay, Finished?>
 
@@ -124,6 +127,6 @@ fn save(edit state: State, edit _tx: Tx, replay: Replay, answer: Finished?) {
     access.replay_inputs(finished.rows, finished.key) else panic("a replay had its backtest")
   if site != old_site or curve != old_curve { panic("a replay's inputs never change") }
 
-  prove finished.outcome == simulation.summarize(site, simulation.trace(site, curve))
+  prove finished.outcome == summarize(site, trace(site, curve))
   state.outcomes.insert(replay.key(), Private(replay.utility, finished.outcome))
 }

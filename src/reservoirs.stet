@@ -13,7 +13,7 @@ import ./fields
 import ./inflow { InflowRecord }
 import ./paging { Page, Wanted }
 import ./room
-import ./simulation { Site }
+import ./site { Site }
 import ./state { Name, Reservoir, State }
 import ./water { AcreFeet, Dam }
 

@@ -2,7 +2,7 @@
 import time { Date }
 import ./energy { EnergyTable, Kwh, Point }
 import ./inflow { InflowRecord }
-import ./simulation { Site }
+import ./site { Site }
 import ./water { AcreFeet, Dam }
 
 pub fn date(text: Str) -> Date { Date.read(text) else panic("that isn't a date") }

@@ -1,174 +1,12 @@
-// Replays a curve against a reservoir's inflow record, and sums up how it did.
-import server/store
+// The replay that the server runs, which holds only some of a record's days at a time. Each
+// function is proved to agree with definition.stet, which says what a replay is.
 import ./curve { Curve }
-import ./energy { Kwh, KwhPerAcreFoot, Rating }
-import ./inflow { InflowRecord }
-import ./water { AcreFeet, Dam, Day }
-
-// All that a replay needs besides the curve.
-pub data Site { dam: Dam, rating: Rating, initial_storage: AcreFeet, record: InflowRecord }
-  where dam.holds(initial_storage) and rating.covers(dam)
-
-pub Site is store.Row {
-  version = 2
-
-  fn upgrade(take old: SiteV1) -> Site {
-    Site {
-      dam: old.dam,
-      rating: :single(old.kwh_per_acre_foot),
-      initial_storage: old.initial_storage,
-      record: take old.record,
-    }
-  }
-}
-
-// A site as it was stored before there were energy tables.
-data SiteV1 {
-  dam: Dam,
-  kwh_per_acre_foot: KwhPerAcreFoot,
-  initial_storage: AcreFeet,
-  record: InflowRecord,
-} where dam.holds(initial_storage)
-
-pub SiteV1 is store.Row
-
-// A day is rated at its mean storage, rounded down.
-pub fn Site.rate_on(self, day: Day) -> KwhPerAcreFoot {
-  require day.is_within(@dam)
-  claim never panics
-  claim every mean: AcreFeet {
-    if 0 <= day.starting_storage + day.ending_storage - 2 * mean <= 1 {
-      result == @rating.rate_at(mean)
-    }
-  }
-
-  @rating.rate_at((day.starting_storage + day.ending_storage) / 2)
-}
-
-// The most is the largest release at the highest rate.
-pub type DayKwh = Kwh where 0 <= it <= 10_000_000_000_000
-
-pub fn Site.energy_on(self, day: Day) -> DayKwh {
-  require day.is_within(@dam)
-  claim never panics
-  claim result.units == day.release * @rate_on(day).units
-
-  @rate_on(day) * day.release
-}
-
-fn Site.energy_in(self, year: [Day]) -> Kwh {
-  require year.size <= 366, year.all(day => day.is_within(@dam))
-  claim never panics
-  claim terminates
-  claim result.units == year.sum(day => @energy_on(day).units)
-
-  // A single rate needs just one product.
-  if @rating is :single(rate) { return rate * year.sum(day => day.release) }
-  year.sum(day => @energy_on(day))
-}
-
-// Whether the day at this position keeps every rule, and takes up where the one before left off.
-spec fn is_right(site: Site, curve: Curve, days: [Day], at: Int) -> Bool {
-  day = days[at]
-  day.starting_storage == (if at == 0 { site.initial_storage } else { days[at - 1].ending_storage })
-    and day.inflow == site.record.inflows[at]
-    and day.target == curve.target_on(site.record.date_at(at))
-    and day.balances()
-    and day.spills_only_excess(site.dam)
-    and day.stays_in_pool(site.dam)
-    and day.follows_curve(site.dam)
-    and day.meets_minimum(site.dam)
-}
-
-// Returns one day for each inflow in the record. This and `summarize` say what a replay is. The
-// server runs `trace_between` and `outcome_of`, which are proved to give the same in far less
-// memory.
-pub fn trace(site: Site, curve: Curve) -> List<Day> {
-  require curve.fits(site.dam)
-  claim never panics
-  claim terminates
-  claim result.size == site.record.inflows.size
-  claim every at in 0..result.size { is_right(site, curve, result, at) }
-  claim result.all(day => day.is_within(site.dam))
-
-  // Over the whole record, all the water is either let out or still there.
-  claim site.initial_storage + site.record.inflows.sum()
-    == result.sum(day => day.release + day.spill) + result[result.size - 1].ending_storage
-
-  var days = List<Day>(), storage = site.initial_storage
-  for at, inflow in site.record.inflows {
-    invariant storage == if at == 0 { site.initial_storage } else { days[at - 1].ending_storage }
-    invariant site.initial_storage + site.record.inflows[..at].sum()
-      == days.sum(day => day.release + day.spill) + storage
-
-    day = site.dam.run_day(storage, inflow, curve.target_on(site.record.date_at(at)))
-    days.push(day)
-    storage = day.ending_storage
-  }
-
-  days
-}
-
-// How energy is rated never moves any water.
-pub proof fn rating_moves_no_water(site: Site, other: Site, curve: Curve) {
-  require curve.fits(site.dam)
-  require other.dam == site.dam,
-    other.initial_storage == site.initial_storage,
-    other.record == site.record
-  claim trace(other, curve) == trace(site, curve)
-}
-
-// `short_days` is none in a result that an earlier release stored.
-pub data Outcome {
-  firm_energy: Kwh,
-  spill_days: Size,
-  yearly_energy: List<Kwh>,
-  short_days: Size? = none,
-}
-
-// The mean of the years, rounded down to a hundredth.
-pub fn Outcome.average_energy(self) -> Kwh {
-  require not @yearly_energy.is_empty()
-  claim never panics
-  claim result.units * @yearly_energy.size
-    <= @yearly_energy.sum(energy => energy.units)
-    < (result.units + 1) * @yearly_energy.size
-
-  // The largest years add up to more than a Kwh holds.
-  total = @yearly_energy.sum(energy => i128(energy.units))
-  Kwh.units(Int(total.floor_div(@yearly_energy.size)))
-}
-
-pub fn summarize(site: Site, days: [Day]) -> Outcome {
-  require days.size == site.record.inflows.size
-  require days.all(day => day.is_within(site.dam))
-  claim never panics
-  claim terminates
-  claim result.spill_days == days.count(day => day.spill > 0)
-  claim result.short_days == some(days.count(day => day.release < site.dam.minimum_release))
-  claim result.yearly_energy.size == site.record.year_count()
-  claim every year, energy in result.yearly_energy {
-    energy.units == days[site.record.year_start(year)..site.record.year_start(year + 1)].sum(
-      day => site.energy_on(day).units
-    )
-  }
-
-  claim every energy in result.yearly_energy { result.firm_energy <= energy }
-  claim result.yearly_energy.has(result.firm_energy)
-
-  yearly_energy = List<Kwh>.filled_by(site.record.year_count(), year => {
-    proof inflow.years_are_whole(site.record, year)
-    in_year = days[site.record.year_start(year)..site.record.year_start(year + 1)]
-    site.energy_in(in_year)
-  })
-
-  Outcome {
-    firm_energy: yearly_energy.min() else panic("a record has at least one year"),
-    spill_days: days.count(day => day.spill > 0),
-    yearly_energy,
-    short_days: days.count(day => day.release < site.dam.minimum_release),
-  }
-}
+import ./definition { summarize, trace }
+import ./energy { Kwh }
+import ./inflow
+import ./outcome { Outcome }
+import ./site { Site }
+import ./water { AcreFeet, Day }
 
 // Sums up a replay while holding just a year of its days.
 pub fn outcome_of(site: Site, curve: Curve) -> Outcome {

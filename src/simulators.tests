@@ -2,7 +2,7 @@
 import tasks
 import ./curve { Curve }
 import ./replays { Simulator }
-import ./simulation { Site }
+import ./site { Site }
 
 // Takes ten seconds over each replay.
 pub data SlowSimulator {}

@@ -4,7 +4,8 @@ import server/saved_state { Tx }
 import server/store
 import ./access
 import ./curve { Curve }
-import ./simulation { Outcome, Site }
+import ./outcome { Outcome }
+import ./site { Site }
 import ./valid
 
 pub type Name = Text

@@ -7,7 +7,9 @@ import server/sheets
 import server/verbs { Verbs }
 import ./access
 import ./curve { Curve }
-import ./simulation { Outcome, Site }
+import ./outcome { Outcome }
+import ./simulation
+import ./site { Site }
 import ./state { State }
 import ./water { AcreFeet, Day }
 

@@ -2,7 +2,9 @@
 // job prove that it keeps this. None of it runs.
 import server/private_rows { Private }
 import ./curve { Curve }
-import ./simulation { Outcome, Site, summarize, trace }
+import ./definition { summarize, trace }
+import ./outcome { Outcome }
+import ./site { Site }
 import ./state { BacktestKey, State }
 
 // What a row holds, if it's there and belongs to this utility.

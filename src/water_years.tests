@@ -3,7 +3,7 @@ import server/scenarios
 import ./clients { add_site, await_result, found_utility, sign_up, submit_curve, with_server }
 import ./inflow { InflowRecord }
 import ./samples { date, pine_lake }
-import ./simulation { Site }
+import ./site { Site }
 import ./water { AcreFeet }
 
 with scenarios
