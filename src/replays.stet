@@ -1,6 +1,6 @@
 // Replays submitted curves in the background, fairly. A replay passes through two queues:
-// - `Replays` is saved, so it outlasts a restart. It lets out one replay at a time for each person,
-//   so a sweep never has more than one ahead of anybody else, even in the same utility.
+// - `SavedJobs` is saved, so it outlasts a restart. It lets out one replay at a time for each
+//   person, so a sweep never has more than one ahead of anybody else, even in the same utility.
 // - `Turns` shares the workers between utilities, however many people each has.
 import cores
 import error
@@ -14,24 +14,23 @@ import server/private_rows { Private }
 import server/saved_state { Tx }
 import server/work_queue
 import ./access
-import ./curve { Curve }
 import ./definition { summarize, trace }
 import ./outcome { Outcome }
-import ./simulation { Replayed }
-import ./site { Site }
+import ./simulation
 import ./state { BacktestKey, database, State }
 import ./valid
 
-pub data Replay { utility: Text, reservoir: Text, backtest: Text }
-pub Replay is Json { is_saved = true }
+// Which backtest to replay.
+pub data Job { utility: Text, reservoir: Text, backtest: Text }
+pub Job is Json { is_saved = true }
 
-fn Replay.key(self) -> BacktestKey { (@utility, @reservoir, @backtest) }
+fn Job.key(self) -> BacktestKey { (@utility, @reservoir, @backtest) }
 
-data Replays {}
+data SavedJobs {}
 
-Replays is jobs.Queue {
+SavedJobs is jobs.Queue {
   name = "replays"
-  Value = Replay
+  Value = Job
 }
 
 // A result that's waiting to be saved, and the rows that it was replayed from. It shares those with
@@ -41,14 +40,14 @@ pub type Finished { rows: Frozen<State>, key: BacktestKey, outcome: Outcome }
   claim valid.inputs(@rows, @key) is some((site, curve))
     and @outcome == summarize(site, trace(site, curve))
 
-pub locked port Turns = work_queue.Queue<Replay, Finished?>
+pub locked port Turns = work_queue.Queue<Job, Finished?>
 
 const worker_count = 2
 const max_people_at_once = 512
 const max_waiting_per_person = 10_000
 
-pub fn new_turns() -> work_queue.Queue<Replay, Finished?> {
-  // `Replays` never lets out more than this, so none is refused.
+pub fn new_turns() -> work_queue.Queue<Job, Finished?> {
+  // `SavedJobs` never lets out more than this, so none is refused.
   work_queue.new(max_people_at_once, reserve: 0)
 }
 
@@ -58,11 +57,11 @@ pub fn add(edit tx: Tx, key: BacktestKey) {
   submitter = copy tx.user_id
 
   // A deleted backtest leaves its job behind, so the limit on backtests doesn't limit these.
-  if Replays {}.count_for(tx, submitter) >= max_waiting_per_person {
+  if SavedJobs {}.count_for(tx, submitter) >= max_waiting_per_person {
     fail error.new(429, "too many of your curves are waiting", code: "too_many_queued")
   }
 
-  Replays {}.add(edit tx, submitter, Replay { utility, reservoir, backtest })
+  SavedJobs {}.add(edit tx, submitter, Job { utility, reservoir, backtest })
 }
 
 pub fn run_in_background(edit router: http.Router<Text>) {
@@ -74,53 +73,57 @@ pub fn run_in_background(edit router: http.Router<Text>) {
   }
 
   router.background(
-    () => Replays {}.run(database, :exact, job => take_turn(job.value), save, options)
+    () => SavedJobs {}.run(database, :exact, saved => take_turn(saved.value), save, options)
   )
   router.background(() => tasks.each_index(worker_count, _ => work_queue.worker(Turns, run)))
 }
 
 // Waits for a worker to run the replay, in its utility's turn.
-fn take_turn(replay: Replay) -> Finished? {
+fn take_turn(job: Job) -> Finished? {
   // A saved job has no request to say whose it is. Tenants are numbered from 1.
-  digest = sha256.sha256(replay.utility)
+  digest = sha256.sha256(job.utility)
   runtime.set_tenant(1 + Int(digest.be32(0) else panic("a digest has 32 bytes")))
-  work_queue.call(Turns, replay)
+  work_queue.call(Turns, job)
 }
 
 // Returns none if the backtest has been deleted.
-fn run(replay: Replay) -> Finished? {
+fn run(job: Job) -> Finished? {
   rows = database.state()
-  (site, curve) = try access.replay_inputs(rows, replay.key())
-  shared_site = Frozen.of(site)
-  :done(replayed) =
-    Simulator.replay(shared_site, curve) else fail error.new(503, "the replay was canceled")
-  if replayed.site != shared_site or replayed.curve != curve { panic("a replay is of its inputs") }
-  Finished { rows, key: replay.key(), outcome: replayed.outcome }
+  if not rows.backtests.has(job.key()) { return none }
+  :done(finished) =
+    Simulator.replay(rows, job.key()) else fail error.new(503, "the replay was canceled")
+  finished
+}
+
+fn finish(take rows: Frozen<State>, key: BacktestKey) -> Finished {
+  (site, curve) = access.replay_inputs(rows, key) else panic("a replay has its backtest")
+  outcome = simulation.outcome_of(site, curve)
+  Finished { rows, key, outcome }
 }
 
 // Computing takes no simulated time, so the tests of fairness provide a slower one.
 pub port Simulator {
-  replay(site: Frozen<Site>, curve: Curve) within forever -> done(Replayed) | stopped
+  replay(rows: Frozen<State>, key: BacktestKey) within forever -> done(Finished) | stopped
 }
 
 pub data HelperThread {}
 
 pub HelperThread is Simulator {
-  fn replay(self, site: Frozen<Site>, curve: Curve) -> Simulator.replay {
-    :done(cores.compute(() => simulation.replay(site, curve)) else return :stopped)
+  fn replay(self, rows: Frozen<State>, key: BacktestKey) -> Simulator.replay {
+    :done(cores.compute(() => finish(rows, key)) else return :stopped)
   }
 }
 
 default Simulator = HelperThread {}
 
-fn save(edit state: State, edit _tx: Tx, replay: Replay, answer: Finished?) {
-  claim if succeeds and answer is not none and state.backtests.row(replay.key()) is not none {
-    state.outcomes.row(replay.key()) is not none
+fn save(edit state: State, edit _tx: Tx, job: Job, answer: Finished?) {
+  claim if succeeds and answer is not none and state.backtests.row(job.key()) is not none {
+    state.outcomes.row(job.key()) is not none
   }
 
   // The backtest may also have been deleted while it ran.
   finished = answer else return
-  (site, curve) = access.replay_inputs(state, replay.key()) else return
+  (site, curve) = access.replay_inputs(state, job.key()) else return
 
   // The replay read its rows before this change began, and a proof can't see back that far.
   (old_site, old_curve) =
@@ -128,5 +131,5 @@ fn save(edit state: State, edit _tx: Tx, replay: Replay, answer: Finished?) {
   if site != old_site or curve != old_curve { panic("a replay's inputs never change") }
 
   prove finished.outcome == summarize(site, trace(site, curve))
-  state.outcomes.insert(replay.key(), Private(replay.utility, finished.outcome))
+  state.outcomes.insert(job.key(), Private(job.utility, finished.outcome))
 }

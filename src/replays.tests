@@ -109,11 +109,12 @@ data FailingSimulator {}
 const unlucky_target = 313
 
 FailingSimulator is Simulator {
-  fn replay(self, site: Frozen<Site>, curve: Curve) -> Simulator.replay {
+  fn replay(self, rows: Frozen<State>, key: BacktestKey) -> Simulator.replay {
     _ = tasks.sleep(10s)
+    (_, curve) = access.replay_inputs(rows, key) else panic("a replay has its backtest")
     is_early = Clock.now() < date("2027-03-05").start_of_day() + 12h
     if is_early and curve.targets[0] == unlucky_target { return :stopped }
-    Simulator.replay(site, curve)
+    Simulator.replay(rows, key)
   }
 }
 
@@ -207,11 +208,11 @@ test "a copy that would pass the limit on backtests or on waiting replays is ref
 
 fn wait_for_turn(utility: Str) -> Duration {
   began = Clock.monotonic()
-  _ = take_turn(Replay { utility, reservoir: "r", backtest: "b" }) catch e { panic("{e}") }
+  _ = take_turn(Job { utility, reservoir: "r", backtest: "b" }) catch e { panic("{e}") }
   Clock.monotonic() - began
 }
 
-fn take_a_second(_replay: Replay) -> Finished? {
+fn take_a_second(_job: Job) -> Finished? {
   _ = tasks.sleep(1s)
   none
 }

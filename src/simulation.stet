@@ -94,19 +94,3 @@ pub fn trace_between(
 
   days
 }
-
-// An outcome, with the site and the curve that it came from. The site is large, so copies share it.
-pub type Replayed {
-  pub readonly site: Frozen<Site>,
-  pub readonly curve: Curve,
-  pub readonly outcome: Outcome,
-}
-  claim @curve.fits(@site.dam) and @outcome == summarize(@site, trace(@site, @curve))
-
-pub fn replay(take site: Frozen<Site>, take curve: Curve) -> Replayed {
-  require curve.fits(site.dam)
-  claim never panics
-
-  outcome = outcome_of(site, curve)
-  Replayed { site, curve, outcome }
-}
