@@ -12,7 +12,8 @@ limits src/main.stet
   only src/founding may use settings.Secret.expose
   only src/replays, src/recounts may use src/access.replay_inputs
   only src/room may use src/access.years_in
-  only src/recounts, src/state may use src/access.with_short_days
+  only src/recounts may use src/access.with_short_days, src/access.lacks_count
+  only src/recounts, src/state may use src/access.only_gains_count
   // A route reads through `access.read`, which refuses a sign-in that has ended.
   only src/access may use saved_state.read, saved_state.Database.read
   only src/access, src/replays, src/recounts, src/room may use saved_state.Database.state

@@ -136,6 +136,32 @@ pub fn with_short_days(stored: Private<Outcome>, short_days: Size?) -> Private<O
   Private(stored.owner, Outcome { ..outcome, short_days })
 }
 
+// Whether an earlier release stored this result, and its short days are yet to be counted.
+pub fn lacks_count(stored: Private<Outcome>) -> Bool {
+  claim if valid.held(stored, stored.owner) is some(outcome) {
+    result == (outcome.short_days is none)
+  }
+
+  stored == without_count(stored)
+}
+
+// Whether `earlier` lacks its count, and `later` differs from it in nothing else.
+pub fn only_gains_count(earlier: Private<Outcome>, later: Private<Outcome>) -> Bool {
+  claim if valid.held(earlier, earlier.owner) is some(was)
+      and valid.held(later, later.owner) is some(now) {
+    result
+      == (later.owner == earlier.owner
+        and was.short_days is none
+        and now == Outcome { ..was, short_days: now.short_days })
+  }
+
+  earlier == without_count(later)
+}
+
+// Private rows can be compared without being opened. So the two questions above compare with this,
+// and need no exception to main.stet's claim about who opens rows.
+fn without_count(stored: Private<Outcome>) -> Private<Outcome> { with_short_days(stored, none) }
+
 fn open_row<T>(reader: Reader, stored: Private<T>) -> read T {
   stored.read(reader) else panic("a row belongs to the utility in its key")
 }

@@ -35,7 +35,7 @@ fn count_all() {
 }
 
 fn is_uncounted(state: State, key: BacktestKey) -> Bool {
-  state.outcomes.get(key) is some(stored) and stored == access.with_short_days(stored, none)
+  state.outcomes.get(key) is some(stored) and access.lacks_count(stored)
 }
 
 fn count_each(edit state: State, keys: [BacktestKey]) {
@@ -51,7 +51,7 @@ spec fn only_adds_counts(before: State, after: State) -> Bool {
       or (before.outcomes.row(key) is some(earlier)
         and before.backtests.row(key) is not none
         and after.outcomes.row(key) is some(counted)
-        and earlier == access.with_short_days(counted, none))
+        and access.only_gains_count(earlier, counted))
   }
 }
 
@@ -72,7 +72,8 @@ fn count(edit state: State, key: BacktestKey) {
 
 fn with_count(stored: Private<Outcome>, site: Site, curve: Curve) -> Private<Outcome> {
   require curve.fits(site.dam)
-  claim access.with_short_days(result, none) == access.with_short_days(stored, none)
+  proved require access.lacks_count(stored)
+  claim access.only_gains_count(stored, result)
   claim if valid.held(stored, stored.owner) is some(outcome)
       and valid.is_replay(outcome, site, curve) {
     valid.held(result, stored.owner) == some(summarize(site, trace(site, curve)))

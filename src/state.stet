@@ -105,6 +105,8 @@ pub State is saved_state.Stored {
     guard_people(before, after, edit tx)
     guard_reservoirs(before, after, edit tx)
     guard_backtests(before, after, edit tx)
+    guard_results(before, after, edit tx)
+    guard_parents(before, after, edit tx)
 
     // Only the tests that break a rule on purpose skip this.
     if not tx.skips_proof {
@@ -194,13 +196,25 @@ fn guard_backtests(before: State, after: State, edit tx: Tx) {
     tx.keeps_rule("a backtest is added or removed by its utility, and never edited", is_allowed)
   proved require kept_is_allowed
 
+  has_room = after.backtests.all_changes(before.backtests, ((utility, _, _), _, now) => {
+    now is none or after.backtests.count_under(utility) <= 10_000
+  })
+
+  tx.guard_rule(
+    "a utility has at most 10,000 backtests",
+    has_room,
+    message: "A utility can keep at most 10,000 backtests.",
+  )
+}
+
+fn guard_results(before: State, after: State, edit tx: Tx) {
   // A job has no caller.
   is_final = after.outcomes.all_changes(before.outcomes, (key, was, now) => {
     match (was, now) {
       (_, none) => not after.backtests.has(key)
       (none, some(_)) => tx.user_id == ""
       (some(earlier), some(counted)) =>
-        tx.user_id == "" and earlier == access.with_short_days(counted, none)
+        tx.user_id == "" and access.only_gains_count(earlier, counted)
     }
   })
 
@@ -209,7 +223,9 @@ fn guard_backtests(before: State, after: State, edit tx: Tx) {
     is_final,
   )
   proved require kept_is_final
+}
 
+fn guard_parents(before: State, after: State, edit tx: Tx) {
   has_parents = after.reservoirs.all_changes(before.reservoirs, (key, _, now) => {
     now is not none or after.backtests.count_under(key) == 0
   })
@@ -223,14 +239,4 @@ fn guard_backtests(before: State, after: State, edit tx: Tx) {
   kept_has_parents =
     tx.keeps_rule("a backtest has its reservoir, and a result has its backtest", has_parents)
   proved require kept_has_parents
-
-  has_room = after.backtests.all_changes(before.backtests, ((utility, _, _), _, now) => {
-    now is none or after.backtests.count_under(utility) <= 10_000
-  })
-
-  tx.guard_rule(
-    "a utility has at most 10,000 backtests",
-    has_room,
-    message: "A utility can keep at most 10,000 backtests.",
-  )
 }

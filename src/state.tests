@@ -102,7 +102,7 @@ test "a backtest is added or removed by its utility, and never edited" {
   )
 }
 
-test "only a job saves a result, which is kept unchanged as long as its backtest" {
+test "only a job saves a result, which keeps its figures and lasts as long as its backtest" {
   user = each("ann", "")
   expect is_allowed(user, state => state.outcomes.put(queued, outcome(1))) == (user == "")
   expect not is_allowed(user, state => state.outcomes.put(done, outcome(1)))
