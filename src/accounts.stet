@@ -22,7 +22,7 @@ pub fn add_routes(edit router: http.Router<Text>) {
 
 // server/members limits the rate of these two itself.
 fn join(_: Anyone<NoLimit>, request: Request) -> Response {
-  room.require_some()
+  room.require_below_overfull_now()
   members.sign_up_by_name(request, database)
 }
 

@@ -62,14 +62,14 @@ fn submit(
   reservoir: Str,
   new: NewBacktest,
 ) -> Response {
-  space = room.measure()
+  measurement = room.measure()
   access.write(request, caller, utility, (state, tx) => {
     viewer = access.writer_for(state, tx, utility)
     curve = Curve { targets: new.targets }
     site = viewer.reservoir(state, reservoir).site
     fields.check("targets", curve.fits(site.dam), "must all be from dead_pool to flood_pool_top")
 
-    space.admit_curve(edit state, site.record)
+    measurement.reserve_below_full(edit state, room.needed_by_curve(site.record))
     Accepted(add(edit state, edit tx, (utility, reservoir), new.name, curve)).respond()
   })
 }

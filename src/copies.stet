@@ -28,16 +28,13 @@ fn create(
   new: NewCopy,
 ) -> Response {
   rating = new.rating.value.chosen()
-  space = room.measure()
+  measurement = room.measure()
   access.write(request, caller, utility, (state, tx) => {
     viewer = access.writer_for(state, tx, utility)
     site = viewer.reservoir(state, reservoir).site
     reservoirs.check_covers(rating, site.dam)
-    space.admit_reservoir(
-      edit state,
-      site.record,
-      state.backtests.count_under((utility, reservoir)),
-    )
+    curves = state.backtests.count_under((utility, reservoir))
+    measurement.reserve_below_full(edit state, room.needed_by_reservoir(site.record, curves))
 
     (id, copied) = (tx.new_id(), Reservoir { name: new.name, site: Site { ..site, rating } })
     view = reservoirs.view_of(id, copied)

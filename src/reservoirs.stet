@@ -127,11 +127,11 @@ pub fn view_of(id: Str, reservoir: Reservoir) -> ReservoirView {
 
 fn create(caller: SignedIn<Text>, request: Request, utility: Str, new: NewReservoir) -> Response {
   rating = new.rating.value.chosen()
-  space = room.measure()
+  measurement = room.measure()
   access.write(request, caller, utility, (state, tx) => {
     _ = access.writer_for(state, tx, utility)
     (id, reservoir) = (tx.new_id(), new.checked(rating))
-    space.admit_reservoir(edit state, reservoir.site.record)
+    measurement.reserve_below_full(edit state, room.needed_by_reservoir(reservoir.site.record))
     view = view_of(id, reservoir)
     state.reservoirs.insert((utility, id), Private(utility, reservoir))
     Created(view).respond()

@@ -30,9 +30,9 @@ fn found(caller: SignedIn<Text>, request: Request, new: NewUtility) -> Response 
 
   code = json.try_decode<Text>(new.code?.text() else "null")
   settings.Given<founding.Policy>.get().require_code(code)
-  space = room.measure()
+  measurement = room.measure()
   database.write(request, caller, (state, tx) => {
-    space.require_some(state)
+    measurement.require_below_overfull(state)
     id = tx.new_id()
     founder = tx.members.get(tx.user_id) else panic("a caller is a member")
     state.utilities.insert(id, Private(id, Utility { name: new.name, founder: founder.id }))
@@ -91,7 +91,8 @@ fn set_person(
   name: Str,
   new: NewRole,
 ) -> Response {
-  (space, has_key) = (room.measure(), request.header("idempotency-key") is not none)
+  measurement = room.measure()
+  stores_key = request.header("idempotency-key") is not none
   access.write(request, caller, utility, (state, tx) => {
     access.writer_for(state, tx, utility).require_admin()
     member = error.found(tx.members.any_by_name(name))
@@ -104,9 +105,10 @@ fn set_person(
       )
     }
 
-    // A change of role takes no room by itself, so an admin can make one however full the server
-    // is.
-    if has_key or not state.is_in(utility, member.id) { space.require_some(state) }
+    // A new person takes room, and so does an idempotency key, which is stored with its reply. A
+    // change of role takes none, so without a key it can be made however full the server is.
+    is_new = not state.is_in(utility, member.id)
+    if is_new or stores_key { measurement.require_below_overfull(state) }
     state.people.put((utility, member.id), Private(utility, Person {
       name: member.name,
       role: new.role,
