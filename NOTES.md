@@ -68,8 +68,7 @@ These are the ones that neither SPEC.md nor README.md gives.
 
 - A queued backtest is shown without its energies and `spill_days`, and its trace gets 409.
 - Backtests that tie on firm energy and spill days share a rank, and the earlier one is listed first.
-- A long trace has no `Content-Length`. It breaks off, without its last chunk, if the backtest is
-  deleted or the caller loses access while it's being sent.
+- A long trace has no `Content-Length`, so one that breaks off is known by lacking its last chunk.
 - A backtest belongs to its utility, so it's finished and kept after its submitter has left.
 - A copy gets the backtests that the original has at that moment, whether they're queued or done. The
   two are then independent.

@@ -1,41 +1,27 @@
 # Rule curve backtests
 
-An HTTP service for hydropower planners. A planner submits a rule curve, which is a target storage
-for each day of the year. A background job replays it against the reservoir's daily inflow record,
-and reports its firm energy, average energy, spill days and the days that miss the minimum release.
-Results are kept, so that planners can rank their candidates and download each one's daily trace.
+This is an HTTP service that tells hydropower planners how a rule curve would have done. A rule curve
+is a target storage for each day of the year. You submit one, and a background job replays it against
+your reservoir's record of daily inflow. The result has the curve's firm energy, which is the energy
+of its worst year, and its average energy. It also counts the days that spill, and the days that miss
+the minimum release. Results are kept, so you can rank your candidates and download each one's daily
+trace. Many utilities can share one server, and each sees only its own data.
 
-## Running it
+## An example
 
-    stet build
-    tmp/main
-
-It listens on 127.0.0.1:8080, and keeps its data in data/. `HOST`, `PORT` and `DATA` change those.
-All of the data is also held in memory, at about 200 KB for a 60-year record and 2 KB for a backtest.
-Its limit is `STET_MEMORY`, or else the machine's memory. **Give it at least 128M.**
-
-**The server is full when 60% of that limit is spoken for,** counting the results that queued curves
-will need. New reservoirs, copies and curves then get 507 `full`, and store nothing, until some data is
-deleted. 128M holds about 330 lakes of 60 years or 22,000 of their curves, and 256M over twice that.
-From 65%, so do new accounts, utilities and people, and a change of role that has an `Idempotency-Key`.
-The rest is kept so that accepted curves finish, and people can log in, download and delete.
-
-**A full disk holds results back until there's room.** Their curves stay `queued`, and then finish by
-themselves. `/healthz` doesn't tell whether anything can be saved, so watch the disk and the log too.
-
-**On a shared server, set `FOUNDING_CODE`** to a text of at least 16 characters that's hard to guess,
-and give it to your customers. Founding a utility then takes that code. Without it, any stranger can
-found one and fill the server. A shorter code, even an empty one, stops the server at its start.
-Signing up stays open, someone whom an admin adds needs no code, and setting or changing it takes
-nothing from the utilities that exist. A customer, or anyone they add, can still fill the server.
-
-This example needs curl and python3. Volumes are whole acre-feet, and `turbine_capacity` is per day.
+Run this from the project's folder. It needs `stet`, python3 and curl 7.82 or later. It starts a
+server on an empty folder, stores a reservoir, replays a curve against it, and stops the server.
 
 ```sh
+stet build
+DATA=$(mktemp -d) tmp/main > tmp/server.log 2>&1 &
+server=$!
+
 api=http://127.0.0.1:8080
+curl -s -o /dev/null --retry 10 --retry-connrefused $api/healthz  # This waits for it to start.
 field() { python3 -c "import json, sys; print(json.load(sys.stdin)['$1'])"; }
 token=$(curl -s $api/join --json '{"name": "ann", "password": "a long password"}' | field token)
-call() { curl -s -H "Authorization: Bearer $token" "$@"; }
+call() { curl -s -w '\n' -H "Authorization: Bearer $token" "$@"; }
 
 utility=$api/utilities/$(call $api/utilities --json '{"name": "Pine PUD"}' | field id)
 
@@ -50,7 +36,7 @@ backtest=$lake/backtests/$(call $lake/backtests --json '{
 
 sleep 1
 call $lake/ranking  # "firm_energy_kwh":1250.00,"average_energy_kwh":23437.50,"spill_days":315,…
-call $backtest/trace.csv -o trace.csv
+call $backtest/trace.csv -o tmp/trace.csv
 
 # A copy that rates energy by how full the pool is. It gets all of the lake's curves.
 by_head=$utility/reservoirs/$(call $lake/copies --json '{
@@ -61,16 +47,34 @@ by_head=$utility/reservoirs/$(call $lake/copies --json '{
 
 sleep 1
 call $by_head/ranking  # "firm_energy_kwh":1248.00,"average_energy_kwh":26187.50,"spill_days":315,…
+
+kill $server
 ```
 
-A new reservoir or a copy takes either `kwh_per_acre_foot` or an `energy_table`. With one rate,
-emptying the pool looks free, so use a table if the head varies. It has 2 to 200 points, whose
-storages rise and whose rates never fall, from the dead pool or below to the flood-pool top or above.
-Each day is rated at its mean storage, on the straight line between two points.
+## Reservoirs, curves and results
 
-**If the dam's license requires a flow in the river,** give the new reservoir a `minimum_release`, in
-whole acre-feet a day, from 0 to its `turbine_capacity`. Left out, it's 0, and the turbines shut off
-whenever the pool is under its curve. A copy has its original's, and can't be sent another.
+Volumes are whole acre-feet, and `turbine_capacity` is the most that the turbines pass in a day. A
+reservoir's `inflows` has one number for each day from `first_day`, and its years are counted from
+that day, so a record that starts on 1 October has water years. A reservoir can't be edited. To
+correct or extend its record, add another and submit the curves again.
+
+A curve has 365 or 366 `targets`, which always run from 1 January. It's refused if any is below the
+`dead_pool` or above the `flood_pool_top`. Each day, the turbines release what's above the target, up
+to their capacity, and whatever is still above the flood-pool top is spilled. The ranking puts the
+most firm energy first, and then the fewest spill days. Average energy doesn't affect it.
+
+**A reservoir has either one `kwh_per_acre_foot` or an `energy_table`.** With one rate, emptying the
+pool looks free, so use a table if the head varies. It has 2 to 200 points, whose storages rise and
+whose rates never fall, from the dead pool or below to the flood-pool top or above. Each day is rated
+at the mean of its starting and ending storage, on the straight line between two points.
+
+**To try your curves with another rating, make a copy.** It changes only the reservoir's name and
+rating. The original's curves are all submitted to it, in the same order, as a new sweep of yours. A
+copy that would pass a limit is refused whole.
+
+**If the dam's license requires a flow in the river, give the reservoir a `minimum_release`,** in
+acre-feet a day, from 0 to its `turbine_capacity`. If you leave it out it's 0, and the turbines shut
+off whenever the pool is under its curve. A copy has its original's, and can't be sent another.
 
 On a day when the curve would release less than the minimum, the minimum is released instead. The
 pool then ends below its target, and regains it as later inflow allows. That water goes through the
@@ -79,47 +83,39 @@ turbines, so it's part of the trace's `release`, and makes energy like any other
 **The minimum stops at the dead pool.** In a drought, a day releases just what's above that, which
 may be nothing. A result's `short_days` is how many days release less than the minimum, and is null
 while it's queued. **It doesn't affect rank,** so check it before you choose the first curve. With a
-minimum of 7, "Half full" above reaches the dead pool on 8 March 1964, and has 299.
-
-**Back up data/ before you upgrade,** since an earlier release won't start on it afterward. Older data
-opens as it was, with a minimum of 0 if it had none. Its results show `short_days` as null until they've
-been counted in the background, at about 1,000 a second for 60-year records.
-
-Data that an earlier release filled past 60% opens under the same limit, and needs no more memory for
-that first start. The server is then full until enough is deleted. If that release left curves `queued`
-for lack of memory, some may stay so until you delete data or raise `STET_MEMORY`.
+minimum of 7, "Half full" above reaches the dead pool on 8 March 1964, and has 299 short days.
 
 ## Routes
 
 `U` stands for `/utilities/:utility`, and `R` for `U/reservoirs/:reservoir`. Only a utility's people
 can use the routes under it.
 
-| Route | What it does |
+| Route | What it's for |
 |-|-|
-| `POST /join`, `POST /login` | Take a `name` and a `password`, and return a `token`. Don't use an email address, or no admin can add you |
-| `POST /logout` | Ends the session |
-| `POST /password` | Takes your `old_password` and a `new_password`, and returns a new `token`. All of your earlier tokens stop working |
-| `POST /utilities` | Founds a utility with this `name`, with you as its admin. If the server has a founding code, send it as `code`, or get 403 `bad_code` |
-| `GET /utilities` | Lists the utilities that you're in. Each has `founded_by`, the name of the account that founded it, even if they've left |
-| `GET U/people` | Lists its people |
-| `PUT U/people/:name` | Gives an account the `role` of `admin` or `planner`. For admins |
-| `DELETE U/people/:name` | Removes someone. For admins, or to leave. The last admin first removes everyone else, and the reservoirs |
-| `POST U/reservoirs` | Stores a reservoir and its inflow record, as above |
-| `GET U/reservoirs`, `GET R` | Show reservoirs, without their inflows |
-| `DELETE R` | Deletes a reservoir and all of its backtests. For admins |
-| `POST R/copies` | Takes a `name` and either kind of rate, and answers 201 with a new reservoir. Each of `R`'s backtests is submitted to it, as yours |
-| `POST R/backtests` | Takes a `name` and 365 or 366 `targets` from 1 January, and answers 202 |
-| `GET R/backtests` | Lists backtests, newest first. Each has a `status` of `queued` or `done` |
-| `GET R/ranking` | Lists those that are done, by most firm energy and then fewest spill days |
-| `GET R/backtests/:id` | Shows one, with its targets and each year's energy |
-| `GET R/backtests/:id/trace.csv` | Downloads each day's storage, inflow, release, spill, target and energy, and with a table its rate |
-| `DELETE R/backtests/:id` | Deletes one. For admins and its submitter |
-| `GET /healthz` | Says that the server is up, even if it can't save anything |
+| `POST /join`, `POST /login` | Send a `name` and a `password` to get a `token`. Don't use an email address, or no admin can add you. |
+| `POST /logout` | End this sign-in. |
+| `POST /password` | Send your `old_password` and a `new_password` to get a new `token`. All of your earlier tokens stop working. |
+| `POST /utilities` | Found a utility with this `name`, and become its admin. If the server has a founding code, send it as `code`, or you get 403 `bad_code`. |
+| `GET /utilities` | List the utilities that you're in. Each has `founded_by`, the name of the account that founded it, even if they've left. |
+| `GET U/people` | List its people. |
+| `PUT U/people/:name` | Give an account the `role` of `admin` or `planner`. Only an admin may. |
+| `DELETE U/people/:name` | Leave, or remove someone else if you're an admin. The last admin has to remove everyone else and the reservoirs first. |
+| `POST U/reservoirs` | Store a reservoir and its inflow record. |
+| `GET U/reservoirs`, `GET R` | See reservoirs, without their inflows. |
+| `DELETE R` | Delete a reservoir and all of its backtests. Only an admin may. |
+| `POST R/copies` | Send a `name` and either kind of rate. You get 201 with the new reservoir. |
+| `POST R/backtests` | Submit a curve's `name` and `targets`. You get 202 with the new backtest. |
+| `GET R/backtests` | List backtests, newest first. Each has a `status` of `queued` or `done`. |
+| `GET R/ranking` | List those that are done, best first. |
+| `GET R/backtests/:id` | See one, with its targets and each year's energy. |
+| `GET R/backtests/:id/trace.csv` | Download each day's storage, inflow, release, spill, target and energy, and with a table its rate. |
+| `DELETE R/backtests/:id` | Delete one. Only an admin or its submitter may. |
+| `GET /healthz` | Ask whether the server is up. |
 
-A list is `{"items": […], "next": …}`. Pass `next` as `?from=` for the following page, and up to 200
-as `?limit=`. An `Idempotency-Key` header makes it safe to send a reservoir, a copy or a curve
-again, for a day. After that, a repeat is stored as new. A `token` lasts 30 days from its login.
-NOTES.md has the limits, and what was decided where the spec is silent.
+A list is `{"items": […], "next": …}`. Pass `next` as `?from=` for the following page. A page has 50
+items, unless you ask for 1 to 200 with `?limit=`. An `Idempotency-Key` header makes it safe to send a
+reservoir, a copy or a curve again, for a day. After that, a repeat is stored as new. A `token` lasts
+30 days from its login. NOTES.md has the limits, and what was decided where the spec is silent.
 
 **Check `founded_by` before you upload.** People are added without being asked, and utilities' names
 may repeat. So someone else can put a second "Pine PUD" in your list, and read what you send to it.
@@ -129,15 +125,54 @@ Read the name closely, since anyone can sign up under one that looks like your c
 then add your new account and remove the old one. If a password leaks, change it before someone else
 does, and then check your utilities' people for anyone whom they added.
 
+## Operating a server
+
+`stet build` writes the server to tmp/main. It takes its settings from the environment.
+
+| Variable | What it sets |
+|-|-|
+| `HOST`, `PORT` | The server listens there, or else on 127.0.0.1:8080. |
+| `DATA` | It keeps its data in that folder, or else in data/. |
+| `STET_MEMORY` | It uses at most that much memory, or else the machine's. **Give it at least 128M.** |
+| `FOUNDING_CODE` | Founding a utility takes that code. If it isn't set, anyone may found one. |
+
+**On a shared server, set `FOUNDING_CODE`** to a text of at least 16 characters that's hard to guess,
+and give it to your customers. Without it, any stranger can found a utility and fill the server. A
+shorter code, even an empty one, stops the server at its start. Signing up stays open, someone whom
+an admin adds needs no code, and setting or changing it takes nothing from the utilities that exist.
+A customer, or anyone they add, can still fill the server.
+
+**The server is full when 60% of its memory is spoken for,** counting the results that queued curves
+will need. All of the data is held in memory too, at about 200 KB for a 60-year record and 2 KB for a
+backtest. So 128M holds about 330 lakes of 60 years or 22,000 of their curves, and 256M holds over
+twice that. On a full server, new reservoirs, copies and curves get 507 `full` and store nothing,
+until some data is deleted. From 65%, so do new accounts, utilities and people, and a change of role
+that has an `Idempotency-Key`. The rest is kept so that accepted curves finish, and people can log in,
+download and delete.
+
+**A flood of requests can still use up the spare memory for a while.** On a small server, hundreds of
+simultaneous downloads or uploads can make other requests wait or get 503, and delay replays. If that
+server is nearly full, a few of the largest uploads at once can get 500 `unsure`, so those are best
+sent under an `Idempotency-Key`. There's no limit on the number of accounts, and sign-ins are never
+refused for room, so many thousands of accounts that each kept 20 could use it up too.
+
+**A full disk holds results back until there's room.** Their curves stay `queued`, and then finish by
+themselves. `/healthz` answers even when nothing can be saved, so watch the disk and the log too.
+
+**Back up the data before you upgrade,** since an earlier release may not start on it afterward. Older
+data opens as it was, with a minimum of 0 if it had none. Results that lack `short_days` show it as
+null until they've been counted in the background, at about 1,000 a second for 60-year records.
+
+Data that an earlier release filled past 60% opens under the same limit, and needs no more memory for
+that first start. The server is then full until enough is deleted. If that release left curves `queued`
+for lack of memory, some may stay so until you delete data or raise `STET_MEMORY`.
+
 ## What's proved, and what's only tested
 
-**A flood can still use up the spare memory for a while.** On a small server, hundreds of simultaneous
-downloads or uploads can make other requests wait or get 503, and delay replays. If that server is
-nearly full, a few of the largest uploads at once can get 500 `unsure`, so send them under an
-`Idempotency-Key`. Sign-ins aren't counted in advance, so many thousands of accounts that each kept 20
-could use it up too.
+The compiler has checked a proved statement for every possible input. A tested one has been checked
+only in the cases that the tests try.
 
-**Proved of every replay:**
+**These are proved of every replay:**
 
 - Each day balances, and starts with what the day before ended with. So does the whole record.
 - Spill is just what would be above the flood-pool top with the turbines at full capacity, and they
@@ -161,7 +196,7 @@ could use it up too.
 - The replay ends without a crash, if every target is from the dead pool to the flood-pool top. How
   long it takes isn't proved.
 
-**Proved of the stored data,** for every route and job:
+**These are proved of the stored data,** for every route and job:
 
 - Every curve has its reservoir, and its targets are from that dead pool to that flood-pool top.
 - Every result is the replay of its own curve against its own reservoir, so its firm energy is that
@@ -175,11 +210,11 @@ could use it up too.
 The first two aren't proved of data that an earlier release wrote, but each download checks that its
 trace adds up to the saved result.
 
-**Proved of the step that copies curves:** if it succeeds, the copy gets as many backtests as the
+**The step that copies curves is proved.** If it succeeds, the copy gets as many backtests as the
 original has. Every curve is on both, with the same name and targets, and no stored backtest is
 changed or lost. That `POST R/copies` runs this step on the right two reservoirs is only tested.
 
-**Proved of privacy:**
+**These are proved of privacy:**
 
 - What a utility stores is read only for one of its people, or to work out its results and the room
   that they need. That doesn't cover where it goes once it's read, or what's kept for looking it up:
@@ -191,41 +226,60 @@ changed or lost. That `POST R/copies` runs this step on the right two reservoirs
 These proofs trust sign-in and the store. Neither they nor the tests cover how long a reply takes.
 An id tells when it was made, and so can show that others were made in the same millisecond.
 
-**Proved of founding:** `POST /utilities` makes no change until the code's check has passed. On a
+**The founding code's check is proved.** `POST /utilities` makes no change until it has passed. On a
 server that has a code, just that exact text passes, and on one that has none, anything does. Reading
 the code from the setting and from the request is only tested.
 
-**Checked on every change:** who changes which rows, as above, that a utility keeps an admin until
-it's empty, and the limits on utilities, people, reservoirs and backtests.
+**The server checks some rules on every change.** It checks who changes which rows, as above, that a
+utility keeps an admin until it's empty, and the limits on utilities, people, reservoirs and backtests.
 
-**Only tested:**
+**These are only tested:**
 
 - A sweep doesn't hold up someone else's run, and utilities take turns however many people each has.
 - An accepted curve gets its result through crashes, disk faults and failed replays.
 - A copy has its original's dam, minimum and record, and its curves are in order, the caller's, and
   replayed like any sweep. It's stored whole or not at all, through crashes, races and limits, and
   leaves the original's results and traces as they were.
-- However much is stored in 128M or more, accepted curves finish, and logins and downloads work. The
-  sizes that the server counts on were measured, and aren't proved.
+- However much is stored in 128M or more, accepted curves finish, and logins and downloads work, with
+  the exceptions under "Operating a server". The sizes that the server counts on were measured.
 - An earlier release's results all get their short days, through crashes and disk faults.
 - A server that's full starts again under the same memory limit, and a record reads back unchanged.
-- Another utility's data changes no rank, count, page or refusal, and uses up none of your limits.
+- Another utility's data changes no rank, count, page or refusal, and uses up none of your limits. The
+  exception is a full server's 507, since all utilities share the memory. How much of that is used
+  also decides whether a long reply is kept for a repeat of its request.
 - Someone who has neither the code nor a place in a utility stores only their account and sign-ins,
   by any route. No reply, log or file has the code.
 - `founded_by` names the founder, whatever has become of their place in the utility.
 - After a change of password, the old one and every earlier token are refused, through crashes and
   logins at the same moment. The person keeps their places and curves, and guesses are slowed.
 - A sign-in that has ended sees nothing that's stored afterward, even by a request that it held open.
-- The order of the ranking, and that only an admin or its submitter deletes a backtest.
+- A long download breaks off if its backtest is deleted or its reader loses access meanwhile.
+- The ranking is in the right order, and only an admin or its submitter deletes a backtest.
 - A valid request is accepted, what's stored is what you sent, including the minimum, and the replies
   and the CSV show what the replay worked out. That includes joining the parts that a trace is sent in.
 
-The simulation is also compared with a slow model on every day, both directly and through the server.
-test/largest.stet runs 200-year records through the built server, and test/large_copy.stet a copy of
-4,999 curves. saved/ records the types that are stored, so that a release can't change them unnoticed.
-test/upgrade.stet checks that data from before energy tables, minimums and short days gives the same
-results and traces.
+## Running the checks
 
-The test/full_* scripts fill the built server's memory. Longer ones are in slow/, which the gate
-doesn't run. To run one, build it and the server, and start it in an empty folder with `PROGRAM`,
-`PORT` and `URL` set to the server's path, port and address.
+These two commands check the proofs and run the tests. A change has to pass both.
+
+```sh
+stet prove --thorough
+stet test --thorough --scripts
+```
+
+The tests compare the simulation with a slow model on every day, both directly and through the server.
+The scripts in test/ run the built server. test/largest.stet gives it 200-year records, and
+test/large_copy.stet has it copy 4,999 curves. The test/full_* scripts fill its memory.
+test/upgrade.stet checks that data from before energy tables, minimums and short days gives the same
+results and traces. saved/ records the types that are stored, so that a release can't change them
+unnoticed.
+
+The scripts in slow/ take longer, so those commands leave them out. This runs one of them, in an empty
+folder, and it exits with 0 if it passes. slow/full_disk.stet also needs Linux's `prlimit`.
+
+```sh
+stet build
+stet build slow/full_of_sweeps.stet --dev -o tmp/slow
+(built=$PWD/tmp && cd "$(mktemp -d)" &&
+  PROGRAM="$built/main" PORT=8091 URL=http://127.0.0.1:8091 "$built/slow")
+```
